@@ -1,0 +1,156 @@
+// Reads one line of a record: who did something, and when.
+import time
+import unicode
+
+// `date` is the date as it was written, which needn't be the date of `at` in UTC.
+pub data Entry { at: Moment, date: time.Date, name: Text }
+
+pub table Problem | message: LogLine {
+  not_utf8        | "the line isn't UTF-8"
+  no_date         | "expected a date such as 2024-03-01, and a name"
+  bad_date        | "there's no such date"
+  bad_time        | "expected a 24-hour time such as 14:30, 14:30:05 or 14:30:05+03:00"
+  no_name         | "there's a date but no name"
+  unclosed_quote  | "the name's quotation mark is never closed"
+  unsafe_name     | "the name has a control character in it"
+}
+
+const date_shape = "0000-00-00"
+const padding = ascii_set(" \t,\"")
+const separators = ascii_set("\t,")
+const time_chars = ascii_set("0123456789:.")
+const offset_chars = ascii_set("0123456789:")
+
+// The date may come before the name or after it. Anything after both is a note, and is ignored.
+pub fn parse(line: Str) -> Entry {
+  start = find_date(line) else fail Problem.no_date
+  end = start + date_shape.size
+  date = time.Date.parse(line[start..end]) else fail Problem.bad_date
+  (since_midnight, rest) = read_time(line[end..])
+
+  before = line[..start]
+  is_date_first = before.trim_chars(padding).is_empty()
+  name = read_name(if is_date_first { before_note(next_field(rest)) } else { before })
+  Entry { at: date.start_of_day() + since_midnight, date, name }
+}
+
+// Recognizes a spreadsheet's first row, such as "date,name". Any other line needs a date, so that
+// an entry which has lost its date is never skipped as a heading.
+pub fn is_heading(line: Str) -> Bool {
+  cells = line.split_in(separators).map(cell => cell.trim_chars(padding).lower_ascii())
+  [first, second, ..] = cells else return false
+  (means_when(first) and means_who(second)) or (means_who(first) and means_when(second))
+}
+
+fn means_when(word: Str) -> Bool { word is "date" | "when" | "time" | "timestamp" | "day" }
+
+fn means_who(word: Str) -> Bool {
+  word is "name" | "who" | "person" | "author" | "sender" | "from"
+}
+
+// Makes text that a person typed fit for the poster, or returns none if it could upset a terminal.
+pub fn tidy(text: Str) -> Text? {
+  tidied = unicode.nfc(unicode.words(text).join(" "))
+  if tidied.chars.any(c => c.is_unsafe_to_print()) { none } else { tidied }
+}
+
+fn find_date(line: Str) -> Size? {
+  for start in 0..=line.size - date_shape.size {
+    begins_word = start == 0 or padding.has(line[start - 1])
+    if begins_word and has_shape(line.bytes[start..], date_shape) { return start }
+  }
+
+  none
+}
+
+// Whether the text begins with the shape, in which 0 stands for any digit.
+fn has_shape(text: [u8], shape: Str) -> Bool {
+  if text.size < shape.size { return false }
+  for at, wanted in shape.bytes {
+    matches = if wanted == '0' { text[at].is_digit() } else { text[at] == wanted }
+    if not matches { return false }
+  }
+
+  true
+}
+
+// Reads the time that may follow a date. Returns how long after midnight UTC it is, and the rest.
+fn read_time(text: Str) -> (Duration, Str) {
+  clock = text.strip_prefix("T") else text[text.skip(0, padding)..]
+  if not (has_shape(clock, "0:") or has_shape(clock, "00:")) {
+    if not is_word_end(text) { fail Problem.bad_date }
+    return (0s, text)
+  }
+
+  end = clock.skip(0, time_chars)
+  of_day = parse_clock(clock[..end].trim_suffix(":")) else fail Problem.bad_time
+  (offset, rest) = read_offset(clock[end..])
+  if not is_word_end(rest) or begins_with_am_or_pm(rest) { fail Problem.bad_time }
+  (of_day - offset, rest)
+}
+
+fn parse_clock(text: Str) -> Duration? {
+  hour_padding = if has_shape(text, "0:") { "0" } else { "" }
+  seconds = if text.count(":") == 1 { ":00" } else { "" }
+  moment = try time.parse("1970-01-01T{hour_padding}{text}{seconds}Z")
+  moment - Moment.epoch()
+}
+
+// Reads Z, +03:00, +0300 or +03. A time with none of them counts as UTC.
+fn read_offset(text: Str) -> (Duration, Str) {
+  if text.strip_prefix("Z") is some(rest) { return (0s, rest) }
+  signed = text.trim_prefix(" ")
+  if not (has_shape(signed, "+0") or has_shape(signed, "-0")) { return (0s, text) }
+
+  end = signed.skip(1, offset_chars)
+  digits = signed[1..end].replace(":", "")
+  if digits.size is not 2 | 4 { fail Problem.bad_time }
+  size = parse_clock("{digits[..2]}:{digits[2..].pad_end(2, '0')}") else fail Problem.bad_time
+  (if signed.starts_with("-") { -size } else { size }, signed[end..])
+}
+
+fn is_word_end(rest: Str) -> Bool { rest.is_empty() or padding.has(rest[0]) or rest[0] == ':' }
+
+// Otherwise "2:30 pm Ada" would be somebody called "pm Ada", twelve hours early.
+fn begins_with_am_or_pm(text: Str) -> Bool {
+  (word, _) = unicode.split_prefix_where(text.trim_start(), c => c is not ' ' | '\t' | ',' | '"')
+  word.lower_ascii() is "am" | "pm" | "a.m." | "p.m."
+}
+
+// Steps over the end of the date's field and one separator, so that an empty name isn't mistaken
+// for the note after it.
+fn next_field(text: Str) -> Str {
+  rest = text.trim_prefix("\"").trim_prefix(":")
+  at = rest.skip(0, " ")
+  if rest.get(at) is ',' | '\t' { return rest[at + 1..] }
+  rest[at..].trim_prefix("- ")
+}
+
+// A chat log has its message after a colon.
+fn before_note(text: Str) -> Str {
+  if text.trim_start().starts_with("\"") { text } else { text.cut_text(": ").0 }
+}
+
+// A name ends at a comma or a tab, unless it's in quotation marks as in CSV.
+fn read_name(text: Str) -> Text {
+  field = text[text.skip(0, " ")..]
+  raw: Text = if field.strip_prefix("\"") is some(quoted) {
+    unquote(quoted)
+  } else {
+    field[..field.find_in(separators) else field.size].trim().trim_suffix(":").trim_suffix(" -")
+  }
+
+  name = tidy(raw) else fail Problem.unsafe_name
+  if unicode.display_width(name) == 0 { fail Problem.no_name }
+  name
+}
+
+fn unquote(text: Str) -> Text {
+  var name = "", rest = text
+  loop {
+    (piece, some(after)) = rest.cut('"') else fail Problem.unclosed_quote
+    name.add(piece)
+    rest = after.strip_prefix("\"") else return name
+    name.add("\"")
+  }
+}

@@ -1,0 +1,61 @@
+fn read(line: Str) -> Text {
+  entry = parse(line)
+  "{time.format_ms(entry.at)} {entry.name}"
+}
+
+test "a date and a name, in either order, with or without a note" {
+  line = each(
+    "2024-03-01 Aunt May",
+    "2024-03-01,Aunt May",
+    "2024-03-01\tAunt May\tweeded",
+    "2024-03-01 - Aunt May",
+    "2024-03-01:  Aunt   May ",
+    "2024-03-01 Aunt May: see you on 2024-04-01, \"early\"",
+    `"2024-03-01","Aunt May","beans"`,
+    "Aunt May 2024-03-01",
+    "Aunt May: 2024-03-01",
+    "Aunt May, 2024-03-01, beans",
+    `"Aunt May","2024-03-01"`,
+  )
+  expect read(line) == "2024-03-01T00:00:00.000Z Aunt May"
+}
+
+test "a time of day, with or without an offset" {
+  when = each(
+    "2024-03-01 9:30",
+    "2024-03-01,09:30",
+    "2024-03-01T09:30:00.000000Z",
+    "2024-03-01T12:30+03:00",
+    "2024-03-01 12:30:00 +0300",
+    "2024-02-29 23:30-10",
+  )
+  expect read(each("{when} Zoe", "Zoe,{when}")) == "2024-03-01T09:30:00.000Z Zoe"
+}
+
+expect "{parse("2024-02-29 23:30-10 Zoe").date}" == "2024-02-29"
+expect parse(`2024-03-01,"May, ""Aunt"": yes",x`).name == `May, "Aunt": yes`
+expect parse("2024-03-01 ሰላም").name == "ሰላም"
+expect parse("2024-03-01 10:00 Amy").name == "Amy"
+
+test "a line that would have to be guessed at is refused" {
+  expect parse(each("Ada", "01/03/2024 Ada", "12024-03-01 Ada")) fails :no_date
+  expect parse(each("2023-02-29 Ada", "2024-03-011 Ada")) fails :bad_date
+  expect parse(
+    "2024-03-01 {each("25:00", "2:30 PM", "2:30pm", "10:00+3", "1:2")} Ada"
+  ) fails :bad_time
+  expect parse("2024-03-01{each("", " 10:00", ",,beans", "\t\tbeans", " \u{200b}")}") fails :no_name
+  expect parse(`2024-03-01,"Ada`) fails :unclosed_quote
+  expect parse("2024-03-01 A{each("\u{1b}[2J", "\u{202e}", "\u{9b}")}da") fails :unsafe_name
+}
+
+expect is_heading("Date,Name,Note") and is_heading("who\twhen")
+expect not is_heading("Ada") and not is_heading("Ada,yesterday")
+
+test "whatever surrounds a date, a name that's accepted is safe to print" (
+  before: Text,
+  clock: Bool,
+  after: Text,
+) {
+  entry = parse("{before} 2024-03-01{if clock { " 10:00" } else { "" }}{after}") catch _ { return }
+  expect not entry.name.is_empty() and not entry.name.chars.any(c => c.is_unsafe_to_print())
+}
