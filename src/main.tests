@@ -1,8 +1,28 @@
 // These tests run the real main on a simulated machine.
 import server/scenarios { CommandResult, run_command }
 
-test "an entry is read from standard input" with scenarios {
-  scenarios.run(main, autostart: false, () => {
-    expect run_command("", input: "Ada,2024-03-01") == CommandResult { stdout: "2024-03-01 Ada\n" }
+const letters = "2024-03-01 Ada\n2024-03-02 Ada\n2024-03-05 Ben\n2024-03-09 Ada\n"
+
+fn with_tool(scene: fn()) {
+  scenarios.run(main, autostart: false, files: [("letters", letters)], scene)
+}
+
+test "a record comes from a file or from standard input" with scenarios {
+  with_tool(() => {
+    from_file = run_command("letters")
+    expect from_file.exit_code == 0 and from_file.stdout.contains("Ben")
+    expect run_command("", input: letters) == from_file
+    expect run_command("-", input: letters) == from_file
+  })
+}
+
+test "a bad line or a missing file is named, and nothing is printed" with scenarios {
+  with_tool(() => {
+    expect run_command("", input: "{letters}2024-02-30 Ben\n")
+      == CommandResult { exit_code: 1, stderr: "who-kept-the-fire: line 5: there's no such date\n" }
+    expect run_command("x") == CommandResult {
+      exit_code: 2,
+      stderr: "who-kept-the-fire: \"x\": no such file or folder\n",
+    }
   })
 }

@@ -1,0 +1,27 @@
+import ./samples { Turns, record_from, record_of }
+
+test "headings, comments, blank lines and Windows line endings aren't entries" {
+  record = record_of("\u{feff}date,name\r\n# spring\r\n\r\n2024-03-09,Ben\r\n2024-03-01,Ada\r\n")
+  expect record.pushes.map(push => "{push.date} {record.names[push.who]}")
+    == ["2024-03-01 Ada", "2024-03-09 Ben"]
+  expect record.span() == 24h * 8
+}
+
+test "one person goes by their commonest spelling, and repeated entries all count" {
+  record = record_of("2024-03-01 ZOË\n2024-03-01 Zoe\u{308}\n2024-03-01 Zoë\n2024-03-01 Zoe")
+  expect record.names == ["Zoe", "Zoë"]
+  expect record.pushes.map(push => push.who) == [0, 1, 1, 1]
+}
+
+expect parse("") is none and parse("date,name\n# nothing yet\n") is none
+expect parse("2024-03-01 Ada\n\nBen") fails BadLine { number: 3, problem: :no_date }
+expect parse("2024-03-01 Ada\ndate,name") fails BadLine { number: 2, problem: :no_date }
+expect parse([0xff]) fails BadLine { number: 1, problem: :not_utf8 }
+
+test "every entry is kept, whatever the order" (turns: Turns) {
+  record = record_from(turns)
+  expect record == record_from(turns.reversed())
+  expect record.pushes.map(push => push.at).is_sorted()
+  expect record.pushes.map(push => "{push.at.seconds() / 3600} {record.names[push.who]}").sorted()
+    == turns.map(turn => "{turn.hour} {turn.who.name}").sorted()
+}
