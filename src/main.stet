@@ -1,9 +1,15 @@
 import cli
 import io
+import ./furnace { Furnace }
+import ./pace
 import ./record
+import ./wording
 
-// Lists the people in a record of who did something and when.
-data Options { file: cli.FileOrDash? }
+// Says how much a shared habit depended on each person.
+data Options {
+  file: cli.FileOrDash?,
+  half_life: furnace.HalfLife?,  // how fast heat fades, such as 7d or 12h; else it's fitted
+}
 
 Options is cli.Cli { file as "FILE" }
 
@@ -12,7 +18,15 @@ const tool: Literal = "who-kept-the-fire"
 fn run(options: Options) {
   input = io.reader_or_stdin(options.file?.path()).read_all()
   crew = record.parse(input) else return
-  for name in crew.names { Console.print(name) }
+  fire = if options.half_life is some(half_life) {
+    Furnace(crew, half_life)
+  } else {
+    pace.fitted_furnace(crew)
+  }
+
+  for person, averted in fire.cold_averted(crew.names.size) {
+    Console.print("{crew.names[person]}: {wording.seconds(averted)}")
+  }
 }
 
 fn main() -> u8 {
