@@ -1,5 +1,6 @@
 import cli
 import io
+import ./billing { Act, Bill }
 import ./furnace { Furnace }
 import ./pace
 import ./record
@@ -24,8 +25,14 @@ fn run(options: Options) {
     pace.fitted_furnace(crew)
   }
 
-  for person, averted in fire.cold_averted(crew.names.size) {
-    Console.print("{crew.names[person]}: {wording.seconds(averted)}")
+  averted = fire.cold_averted(crew.names.size)
+  bill = Bill(List.filled_by(crew.names.size, who => {
+    Act { who, minutes: wording.to_minutes(averted[who]), biggest_fit: :capitals }
+  }))
+
+  for place in bill.places() {
+    names = wording.list(place.people.map(who => crew.names[who]))
+    Console.print("{names}: {wording.minutes(place.minutes)}")
   }
 }
 

@@ -1,0 +1,42 @@
+fn bill_of(crew: [(Int, Letters)]) -> Bill {
+  Bill(List.filled_by(crew.size, who => Act {
+    who,
+    minutes: crew[who].0,
+    biggest_fit: crew[who].1,
+  }))
+}
+
+fn summary(crew: [(Int, Letters)]) -> Text {
+  bill_of(crew).places().map(place => "{place.people} {place.letters.name}").join(", ")
+}
+
+test "the letters step down the bill" {
+  expect summary([(1, :giant), (5, :giant), (3, :giant), (4, :giant), (2, :giant)])
+    == "[1] giant, [3] medium, [2] small, [4] capitals, [0] plain"
+}
+
+test "a headliner whose name can't be set big is still the biggest" {
+  expect summary([(9, :small), (5, :giant), (3, :giant)]) == "[0] small, [1] capitals, [2] plain"
+  expect summary([(9, :capitals), (5, :giant)]) == "[0] capitals, [1] plain"
+}
+
+test "a tie shares a place, in letters that fit them all" {
+  expect summary([(9, :giant), (2, :giant), (9, :tall)]) == "[0, 2] tall, [1] medium"
+  expect summary([(0, :giant), (0, :giant), (0, :giant), (0, :giant)]) == "[0, 1, 2, 3] capitals"
+}
+
+type Figure = Int where 0 <= it <= 5
+
+test "everyone has one place, with their own figure, in letters that fit" (
+  crew: List<(Figure, Letters)>,
+) {
+  places = bill_of(crew.map(((minutes, fit)) => (Int(minutes), fit))).places()
+  expect places.flat_map(place => place.people).sorted() == List.filled_by(crew.size, who => who)
+  for at, place in places {
+    expect at == 0 or place.minutes < places[at - 1].minutes
+    for who in place.people {
+      expect crew[who].0 == place.minutes
+      expect Int(place.letters) <= max(Int(crew[who].1), Int(Letters.capitals))
+    }
+  }
+}
