@@ -36,3 +36,19 @@ test "the half-life can be given, and has to be at least a minute" with scenario
     expect refusal.exit_code == 2 and refusal.stderr.contains("at least a minute")
   })
 }
+
+test "the poster is red and gold on a terminal or when asked, and otherwise plain" with scenarios {
+  with_tool(() => {
+    gold_on_red = "38;5;220;48;5;88m"
+    on_terminal = "TERM=xterm-256color letters"
+    expect run_command(on_terminal, has_terminal: true).stdout.contains(gold_on_red)
+    expect run_command("letters --color always").stdout.contains(gold_on_red)
+    for result in [
+      run_command("letters"),
+      run_command("NO_COLOR=1 {on_terminal}", has_terminal: true),
+      run_command("{on_terminal} --color never", has_terminal: true),
+    ] {
+      expect result.stdout.contains("Ada") and not result.stdout.contains("\u{1b}")
+    }
+  })
+}
