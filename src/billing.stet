@@ -15,9 +15,9 @@ pub table Letters | below: Letters {
 // A larger tie than this would fill the poster with big letters.
 const max_lettered_tie = 3
 
-// `minutes` is how much longer the furnace would have stood cold without this person, and
-// `biggest_fit` is the biggest lettering in which their name can be set.
-pub data Act { who: Person, minutes: Int, biggest_fit: Letters }
+// `minutes` is how much longer the furnace would have stood cold without this person, and `fits`
+// lists the drawn letterings in which their name can be set. Any name fits in ordinary type.
+pub data Act { who: Person, minutes: Int, fits: List<Letters> }
 
 // `letters[i]` is the lettering for `acts[i]`.
 pub type Bill { pub readonly acts: List<Act>, pub readonly letters: List<Letters> }
@@ -46,38 +46,33 @@ pub fn Bill.new(crew: [Act]) -> Bill {
   acts = crew.sorted_by(act => -act.minutes)
   var letters = List<Letters>()
   for at, act in acts {
-    letters.push(
-      if at == 0 {
-        bigger(room_for_tie(acts), :capitals)
-      } else if act.minutes == acts[at - 1].minutes {
-        letters[at - 1]
-      } else {
-        smaller(room_for_tie(acts[at..]), letters[at - 1].below)
-      }
-    )
+    invariant letters.size == at
+    invariant if at > 0 { letters[0] is not :plain }
+    invariant every done in 0..at {
+      if acts[done].minutes < acts[0].minutes { Int(letters[done]) < Int(letters[0]) }
+    }
+
+    is_tied = at > 0 and act.minutes == acts[at - 1].minutes
+    most = if at == 0 { Letters.giant } else { letters[at - 1].below }
+    letters.push(if is_tied { letters[at - 1] } else { biggest_for_tie(acts[at..], most) })
   }
 
   Bill { acts, letters }
 }
 
-// The biggest lettering that suits the first act, and all who tie with it.
-fn room_for_tie(acts: [Act]) -> Letters {
-  var room = Letters.giant
-  for at, act in acts {
-    if act.minutes != acts[0].minutes { break }
-    if at == max_lettered_tie { return :capitals }
-    room = smaller(room, act.biggest_fit)
+// The biggest lettering, up to `most`, that suits the first act and all who tie with it.
+fn biggest_for_tie(acts: [Act], most: Letters) -> Letters {
+  claim Int(result) <= Int(most)
+  claim (result is :plain) == (most is :plain)
+
+  if most is :plain { return :plain }
+  tie = acts.first_items(max_lettered_tie + 1).filter(act => act.minutes == acts[0].minutes)
+  if tie.size > max_lettered_tie { return :capitals }
+  for letters in [Letters.giant, :tall, :narrow, :medium, :small] {
+    if Int(letters) <= Int(most) and tie.all(act => act.fits.has(letters)) { return letters }
   }
 
-  room
-}
-
-fn smaller(a: Letters, b: Letters) -> Letters {
-  if Int(a) <= Int(b) { a } else { b }
-}
-
-fn bigger(a: Letters, b: Letters) -> Letters {
-  if Int(a) >= Int(b) { a } else { b }
+  :capitals
 }
 
 // One place on the bill, which people with the same figure share.

@@ -1,8 +1,9 @@
+// Each of the crew has a figure, and the biggest lettering that their name fits.
 fn bill_of(crew: [(Int, Letters)]) -> Bill {
   Bill(List.filled_by(crew.size, who => Act {
     who,
     minutes: crew[who].0,
-    biggest_fit: crew[who].1,
+    fits: Letters.all.filter(letters => Int(letters) <= Int(crew[who].1)),
   }))
 }
 

@@ -31,7 +31,7 @@ test "the half-life can be given, and has to be at least a minute" with scenario
   with_tool(() => {
     // Alone, Ben's push would last two hours. Ada's last push ends the record, and earns nothing.
     shown = run_command("letters --half-life 1h").stdout
-    expect shown.contains("4 hours") and shown.contains("2 hours")
+    expect shown.contains(" 4 HOURS LONGER ") and shown.contains(" 2 hours more cold without Ben")
     refusal = run_command("letters --half-life 0s")
     expect refusal.exit_code == 2 and refusal.stderr.contains("at least a minute")
   })

@@ -1,6 +1,9 @@
 // Lays out the whole poster.
+import ./billing { Letters }
 import ./frame
 import ./furnace { HalfLife }
+import ./headlines
+import ./lettering
 import ./print { Line }
 import ./record { Record }
 import ./show { Show }
@@ -13,17 +16,17 @@ pub data Design { width: Width = 80, half_life: HalfLife? = none }
 pub fn draw(take record: Record, design: Design) -> List<Line> {
   inner_width = design.width - frame.border_columns
   width = inner_width - 2
-  show = Show(record, design.half_life, _ => :capitals)
-  sections = [masthead(show, width), figures(show, width)]
+  show = Show(record, design.half_life, name => lettering.fits(name, width))
+  sections = [masthead(show, width), headlines.draw(show, width)]
   frame.framed(sections.flat_map(section => [Line()] + section), inner_width)
 }
 
 fn masthead(show: Show, width: Int) -> List<Line> {
   record = show.record
-  pushes = wording.counted(record.pushes.size, "push", "pushes")
+  pushes = wording.pushes(record.pushes.size)
   (first, last) = (wording.date(record.first().date), wording.date(record.last().date))
   dates = if first == last { "on {first}" } else { "{first} to {last}" }
-  [frame.ribbon("W H O   K E P T   T H E   F I R E")]
+  title(show, width)
     + print.paragraph("AT AN IMAGINED FURNACE IN ANCIENT AKSUM", :gold, width)
     + print.paragraph(
       "{pushes} of air by a crew of {record.names.size.with_commas()}, {dates}",
@@ -32,8 +35,11 @@ fn masthead(show: Show, width: Int) -> List<Line> {
     )
 }
 
-fn figures(show: Show, width: Int) -> List<Line> {
-  [frame.heading("THE BILL", width)] + show.bill.places().flat_map(place => {
-    print.paragraph("{show.names(place.people)}: {wording.minutes(place.minutes)}", :cream, width)
-  })
+// The title is drawn only if the headliner's letters will be bigger.
+fn title(show: Show, width: Int) -> List<Line> {
+  if Int(show.bill.letters[0]) > Int(Letters.small) {
+    if lettering.set("Who Kept the Fire", :small, :cream, width) is some(drawn) { return drawn }
+  }
+
+  [[print.span("WHO KEPT THE FIRE", :cream)]]
 }

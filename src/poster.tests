@@ -39,3 +39,40 @@ test "nor does any name that can be read" (name: Text) {
   record = (record.parse("2024-01-01 {name}\n2024-01-09 Ben") catch _ { return }) else return
   expect_whole_frame(plain(record, Design { width: 60 }), 60)
 }
+
+// Quiet's three entries, each in a long silence, avert 6 days of cold, and Chatty's 208 avert 5.
+fn rescue_by(name: Str) -> Text {
+  chatter = "2024-01-01 Chatty\n".repeat(8) + "2024-12-31 Chatty\n".repeat(200)
+  quiet = "2024-04-01 {name}\n2024-07-01 {name}\n2024-10-01 {name}\n"
+  plain(record_of(chatter + quiet), Design { half_life: 24h })
+}
+
+// Where the poster has the first row of these words in this lettering.
+fn find_drawn(poster: Str, words: Str, letters: Letters) -> Int? {
+  drawn = lettering.set(words, letters, :gold, 72) else panic("the words fit")
+  poster.find_bytes(print.render(drawn, :plain).lines()[0])
+}
+
+test "the quiet one headlines over the chatterbox, and both figures are shown" {
+  poster = rescue_by("Quiet")
+  expect find_drawn(poster, "Quiet", :giant) is some(top)
+    and find_drawn(poster, "Chatty", :medium) is some(second)
+    and top < second
+  expect find_drawn(poster, "Who Kept the Fire", :small) is not none
+  expect poster.contains("Without Quiet, the furnace would have stood cold")
+  expect poster.contains(" 6 DAYS LONGER ") and poster.contains("with 3 pushes of air")
+  expect poster.contains(" 5 days more cold without Chatty (208 pushes)")
+}
+
+test "if the headliner's name can't be drawn, no other words are" {
+  poster = rescue_by("ሰላም")
+  expect poster.contains("██    ሰ ላ ም    ██") and poster.contains("WHO KEPT THE FIRE")
+  expect find_drawn(poster, each("Chatty", "Who Kept the Fire"), each(:small, :medium)) is none
+}
+
+test "a tie shares the top of the bill" {
+  poster =
+    plain(record_of("2024-01-01 Ben\n2024-01-01 Ada\n2024-02-01 Cy"), Design { half_life: 24h })
+  expect find_drawn(poster, each("Ada", "Ben"), :giant) is not none
+  expect poster.contains("Without any one of Ada and Ben,") and poster.contains(" 1 DAY LONGER ")
+}

@@ -5,6 +5,7 @@ import unicode/wrapping
 
 // `code` is in the 256-color palette, and `basic` is the nearest of the 16 colors.
 pub table Ink | code: Int | basic: Int {
+  shadow      | 52        | 0
   red         | 88        | 1
   scarlet     | 160       | 9
   gold        | 220       | 11
@@ -13,7 +14,13 @@ pub table Ink | code: Int | basic: Int {
 }
 
 // A span with no paper of its own takes that of whatever it's laid on.
-pub data Span { text: Text, ink: Ink = :gold, paper: Ink? = none, is_bold: Bool = false }
+pub data Span {
+  text: Text,
+  ink: Ink = :gold,
+  paper: Ink? = none,
+  is_bold: Bool = false,
+  uncolored: Text? = none,  // what to print instead, in the same width, if there's no color
+}
 
 pub type Line = List<Span>
 
@@ -74,7 +81,7 @@ pub fn render(lines: [Line], support: ColorSupport) -> Text {
         current = wanted
       }
 
-      output.add(part.text)
+      output.add(if wanted.is_empty() { part.uncolored else part.text } else { part.text })
     }
 
     output.add(if current.is_empty() { "\n" } else { "\u{1b}[0m\n" })

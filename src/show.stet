@@ -15,12 +15,8 @@ pub type Show {
   pub readonly tallies: List<Tally>,  // one for each person
 }
 
-// `biggest_fit` gives the biggest lettering in which a name can be set.
-pub fn Show.new(
-  take record: Record,
-  half_life: HalfLife?,
-  biggest_fit: fn(Str) -> Letters,
-) -> Show {
+// `fits` gives the letterings in which a name can be set.
+pub fn Show.new(take record: Record, half_life: HalfLife?, fits: fn(Str) -> List<Letters>) -> Show {
   furnace = if half_life is some(given) {
     Furnace(record, given)
   } else {
@@ -31,7 +27,7 @@ pub fn Show.new(
   bill = Bill(List.filled_by(record.names.size, who => Act {
     who,
     minutes: wording.to_minutes(averted[who]),
-    biggest_fit: biggest_fit(record.names[who]),
+    fits: fits(record.names[who]),
   }))
 
   var tallies = List.filled(record.names.size, Tally {})

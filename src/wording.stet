@@ -21,6 +21,8 @@ pub fn counted(count: Int, one: Str, many: Str) -> Text {
   "{count.with_commas()} {if count == 1 { one } else { many }}"
 }
 
+pub fn pushes(count: Int) -> Text { counted(count, "push", "pushes") }
+
 pub fn month(date: time.Date) -> Str { time.month_names[date.month - 1][..3] }
 
 pub fn date(day: time.Date) -> Text { "{day.day} {month(day)} {day.year}" }

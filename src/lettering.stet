@@ -1,0 +1,84 @@
+// Sets words in big letters.
+import text_search
+import unicode/wrapping
+import ./billing { Letters }
+import ./fonts { Glyph }
+import ./picture { Picture }
+import ./print { Ink, Line }
+
+// Each dot of a glyph becomes `across` by `down` pixels.
+data Face { is_slab: Bool, across: Size, down: Size }
+
+table face_of(letters: Letters) -> Face? {
+  :giant              => Face { is_slab: true, across: 2, down: 2 }
+  :tall               => Face { is_slab: true, across: 1, down: 2 }
+  :narrow             => Face { is_slab: false, across: 1, down: 3 }
+  :medium             => Face { is_slab: true, across: 1, down: 1 }
+  :small              => Face { is_slab: false, across: 1, down: 1 }
+  :capitals or :plain => none
+}
+
+const max_rows = 2
+const space_dots = 2
+
+// The drawn letterings in which a name can be set.
+pub fn fits(name: Str, width: Int) -> List<Letters> {
+  Letters.all.filter(letters => {
+    face_of(letters) is some(face) and face.break_into_rows(name, width) is not none
+  })
+}
+
+// Returns none if the letters aren't drawn ones, or the words can't be set in them.
+pub fn set(words: Str, letters: Letters, ink: Ink, width: Int) -> List<Line>? {
+  face = try face_of(letters)
+  rows = try face.break_into_rows(words, width)
+  rows.flat_map(row => face.draw(row, ink).lines())
+}
+
+// Accents are dropped, so whoever uses big letters has to give the name as it's written too.
+fn Face.break_into_rows(self, words: Str, width: Int) -> List<Text>? {
+  capitals = text_search.fold(words).upper_ascii().replace("’", "'")
+  if capitals.is_blank() or not capitals.chars.all(c => c == ' ' or fonts.slab.has(c)) {
+    return none
+  }
+
+  rows = wrapping.at_spaces(capitals, F64(width), word => F64(@width_of(word)))
+  if rows.size > max_rows or rows.any(row => @width_of(row) > width) { return none }
+  rows
+}
+
+fn Face.glyph(self, c: Char) -> Glyph {
+  (if @is_slab { fonts.slab.get(c) } else { fonts.compact.get(c) }) else panic("it has the glyph")
+}
+
+// A glyph's width and the gap after it, which is where its shadow falls.
+fn Face.advance(self, c: Char) -> Int {
+  @across * if c == ' ' { space_dots } else { @glyph(c)[0].size + 1 }
+}
+
+fn Face.width_of(self, row: Str) -> Int { row.char_list().sum(c => @advance(c)) }
+
+fn Face.draw(self, row: Str, ink: Ink) -> Picture {
+  height = @glyph('A').size * @down
+  var picture = Picture(@width_of(row), height + 1), left = 0
+  for c in row.chars {
+    if c != ' ' {
+      if @is_slab { @stamp(edit picture, c, left + 1, 1, :shadow) }
+      @stamp(edit picture, c, left, 0, ink)
+    }
+
+    left += @advance(c)
+  }
+
+  picture
+}
+
+fn Face.stamp(self, edit picture: Picture, c: Char, left: Int, top: Int, ink: Ink) {
+  for y, dots in @glyph(c) {
+    for x, dot in dots.bytes {
+      if dot == '#' {
+        picture.fill(left + x * @across, top + y * @down, @across, @down, ink)
+      }
+    }
+  }
+}

@@ -1,0 +1,22 @@
+fn drawn(words: Str, letters: Letters, width: Int = 72) -> List<Line> {
+  set(words, letters, :gold, width) else panic("the words fit")
+}
+
+expect print.render(drawn("Hé", :small), :plain) == "█ █ █▀▀ \n█▀█ █▀  \n▀ ▀ ▀▀▀ \n"
+
+test "a longer name gets narrower letters, and then ordinary ones" {
+  expect fits(each("Almaz", "Aunt May"), 72) == [:small, :medium, :narrow, :tall, :giant]
+  expect fits("Margaret", 72) == [:small, :medium, :narrow, :tall]
+  expect fits("Christopher", 72) == [:small, :narrow]
+  expect fits(each("Wolfeschlegelsteinhausen", "ሰላም", "Ada!"), 72).is_empty()
+}
+
+test "each lettering takes more ink than the one below it" {
+  name = each("Ada", "Ian", "Wim")
+  ink = [:small, :medium, :narrow, :tall, Letters.giant].map(letters => {
+    text = print.render(drawn(name, letters), :plain)
+    2 * text.count("█") + text.count("▀") + text.count("▄")
+  })
+
+  for at in 1..ink.size { expect ink[at - 1] < ink[at] }
+}
