@@ -3,17 +3,19 @@ import colors { ColorSupport }
 import io
 import terminal
 import ./furnace
+import ./invent
 import ./poster { Design }
 import ./print
-import ./record
+import ./record { Record }
 
 // Prints a circus poster for whoever kept a shared habit from going cold. Each line of FILE, or of
-// standard input, is a date and a name, such as "2024-03-01 Ada".
+// standard input, is a date and a name, such as "2024-03-01 Ada". With no data, it invents a crew.
 data Options {
   file: cli.FileOrDash?,
   half_life: furnace.HalfLife?,  // how fast heat fades, such as 7d or 12h; else it's fitted
   width: poster.Width = 80,      // the poster's width in columns
   color: Coloring = :auto,       // when to print in color
+  seed: Int?,                    // which crew to invent, if there's no data
 }
 
 type Coloring = auto | always | off
@@ -31,10 +33,21 @@ fn color_support(coloring: Coloring) -> ColorSupport {
   }
 }
 
+// With no file named, a terminal isn't waited for. To type the lines, name the file "-".
+fn read_record(file: cli.FileOrDash?) -> Record? {
+  if file is none and Terminal.is_terminal(:input) { return none }
+  record.parse(io.reader_or_stdin(file?.path()).read_all())
+}
+
 fn run(options: Options) {
-  input = io.reader_or_stdin(options.file?.path()).read_all()
-  crew = record.parse(input) else return
-  lines = poster.draw(crew, Design { width: options.width, half_life: options.half_life })
+  var design = Design { width: options.width, half_life: options.half_life }
+  crew = read_record(options.file) else {
+    seed = options.seed else Random.below(10_000)
+    design.invented_from = seed
+    invent.crew(seed)
+  }
+
+  lines = poster.draw(crew, design)
   io.with_stdout(add => add(print.render(lines, color_support(options.color))))
 }
 

@@ -52,3 +52,14 @@ test "the poster is red and gold on a terminal or when asked, and otherwise plai
     }
   })
 }
+
+test "with no data a crew is invented, and the poster says how to see it again" with scenarios {
+  with_tool(() => {
+    first = run_command("", input: each("", "date,name\n"))
+    (_, some(rest)) =
+      first.stdout.cut_text("this crew is invented (--seed ") else panic("no notice")
+    expect run_command("--seed {rest.cut(')').0}") == first
+    expect run_command("", has_terminal: true).stdout.contains("this crew is invented")
+    expect not run_command("letters --seed 1").stdout.contains("crew is invented")
+  })
+}

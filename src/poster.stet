@@ -11,13 +11,17 @@ import ./wording
 
 pub type Width = Int where 60 <= it <= 500
 
-pub data Design { width: Width = 80, half_life: HalfLife? = none }
+pub data Design {
+  width: Width = 80,
+  half_life: HalfLife? = none,
+  invented_from: Int? = none,  // the seed, if the crew was made up
+}
 
 pub fn draw(take record: Record, design: Design) -> List<Line> {
   inner_width = design.width - frame.border_columns
   width = inner_width - 2
   show = Show(record, design.half_life, name => lettering.fits(name, width))
-  sections = [masthead(show, width), headlines.draw(show, width)]
+  sections = [masthead(show, width) + provenance(design, width), headlines.draw(show, width)]
   frame.framed(sections.flat_map(section => [Line()] + section), inner_width)
 }
 
@@ -33,6 +37,12 @@ fn masthead(show: Show, width: Int) -> List<Line> {
       :cream,
       width,
     )
+}
+
+fn provenance(design: Design, width: Int) -> List<Line> {
+  seed = design.invented_from else return []
+  notice = "No entries were given, so this crew is invented (--seed {seed})."
+  print.paragraph(notice, :brass, width)
 }
 
 // The title is drawn only if the headliner's letters will be bigger.
