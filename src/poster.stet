@@ -1,5 +1,6 @@
 // Lays out the whole poster.
 import ./billing { Letters }
+import ./chart
 import ./frame
 import ./furnace { HalfLife }
 import ./headlines
@@ -21,7 +22,11 @@ pub fn draw(take record: Record, design: Design) -> List<Line> {
   inner_width = design.width - frame.border_columns
   width = inner_width - 2
   show = Show(record, design.half_life, name => lettering.fits(name, width))
-  sections = [masthead(show, width) + provenance(design, width), headlines.draw(show, width)]
+  sections = [
+    masthead(show, width) + provenance(design, width),
+    headlines.draw(show, width),
+    stage(show, width),
+  ]
   frame.framed(sections.flat_map(section => [Line()] + section), inner_width)
 }
 
@@ -43,6 +48,13 @@ fn provenance(design: Design, width: Int) -> List<Line> {
   seed = design.invented_from else return []
   notice = "No entries were given, so this crew is invented (--seed {seed})."
   print.paragraph(notice, :brass, width)
+}
+
+// The crew's colors need a darker ground than the poster's red.
+fn stage(show: Show, width: Int) -> List<Line> {
+  panel = [Line()] + chart.draw(show, width) + [Line()]
+  [frame.heading("AT THE BELLOWS", width)]
+    + panel.map(line => print.on_paper(print.centered(line, width), :night))
 }
 
 // The title is drawn only if the headliner's letters will be bigger.

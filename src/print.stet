@@ -11,7 +11,44 @@ pub table Ink | code: Int | basic: Int {
   gold        | 220       | 11
   brass       | 178       | 3
   cream       | 230       | 15
+  ember       | 202       | 9
+  orange      | 208       | 3
+  amber       | 214       | 3
+  straw       | 228       | 11
+  night       | 233       | 0
+  ash         | 248       | 7
+  frost       | 111       | 12
+  turquoise   | 44        | 14
+  rose        | 211       | 13
+  leaf        | 113       | 10
+  violet      | 141       | 5
+  apricot     | 215       | 3
+  sky         | 75        | 12
+  linen       | 255       | 15
+  coral       | 203       | 9
+  jade        | 36        | 2
+  lemon       | 191       | 11
+  orchid      | 170       | 6
+  sage        | 151       | 7
 }
+
+const crew_inks: List<Ink> = [
+  :turquoise,
+  :rose,
+  :leaf,
+  :violet,
+  :apricot,
+  :sky,
+  :linen,
+  :coral,
+  :jade,
+  :lemon,
+  :orchid,
+  :sage,
+]
+
+// A person's color, by their position on the bill. In a large crew the colors come round again.
+pub fn crew_ink(position: Size) -> Ink { crew_inks[position % crew_inks.size] }
 
 // A span with no paper of its own takes that of whatever it's laid on.
 pub data Span {

@@ -49,11 +49,11 @@ pub fn Timeline.readings(self, record: Record, furnace: Furnace) -> List<Reading
   readings
 }
 
-// The axis marks the finest of these that leaves room for its labels.
-table Unit     | length: Duration | label_columns: Int {
-  five_minutes | 5m               | 6
-  hour         | 1h               | 3
-  day          | 24h              | 2
+// The axis marks the finest unit that gets at least `min_columns`.
+table Unit     | length: Duration | min_columns: Int {
+  five_minutes | 5m               | 2
+  hour         | 1h               | 1
+  day          | 24h              | 1
   month        | 24h * 30         | 4
   quarter      | 24h * 91         | 5
   year         | 24h * 365        | 0
@@ -77,7 +77,7 @@ fn Unit.label(self, at: Moment) -> Text {
 
 // Each label begins in the column where its hour, day, month or year does, in UTC.
 pub fn Timeline.axis(self) -> Text {
-  unit = Unit.all.first_where(unit => @span / unit.length * unit.label_columns <= @columns)
+  unit = Unit.all.first_where(unit => @span / unit.length * unit.min_columns <= @columns)
     else panic("years always fit")
   var axis = "", previous = unit.label(@start - 1us)
   for column in 0..@columns {

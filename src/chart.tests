@@ -1,0 +1,44 @@
+import ./samples { Turns, record_from, record_of }
+
+fn drawn(show: Show, width: Int) -> List<Text> {
+  print.render(draw(show, width), :plain).lines().map(line => "{line.trim_end()}")
+}
+
+// Ada's 32 pushes last seven days, and what's left of them stretches Ben's by a little.
+test "the heat climbs and cools above each person's strokes" {
+  lines = "2024-01-01 Ada\n".repeat(32) + "2024-01-13 Ben\n" + "2024-01-21 Ben\n".repeat(4)
+  chart = drawn(Show(record_of(lines), 24h, _ => []), 32)
+  expect chart[..16].join("\n") == """
+       hottest █
+               ██
+               ███                ▁
+               ████               █
+               █████       ▁      █
+               ██████      █▁     █
+        embers ███████     ██▁    █
+               ▀▀▀▀▀▀▀=====▀▀-====-
+               1 Jan 7 Jan 13 Jan
+               │
+               ║
+               ║
+               ║
+               ║
+           Ada ║
+           Ben             │      ║
+    """
+  expect chart.has("each stroke │ is up to 3 pushes of air")
+}
+
+test "every push is one stroke in its person's color, unless the key says more" (turns: Turns) {
+  show = Show(record_from(turns), none, _ => [])
+  spans = draw(show, 72).flat_map(line => line)
+  is_one_each = spans.any(part => part.text.contains("is one push"))
+  for name in show.record.names {
+    label = spans.first_where(part => part.text.trim() == name) else panic("no lane")
+    strokes = spans
+      .filter(part => part.ink == label.ink)
+      .sum(part => part.text.count("│") + 2 * part.text.count("║"))
+    pushes = turns.count(turn => turn.who.name == name)
+    expect if is_one_each { strokes == pushes } else { 1 <= strokes <= pushes and turns.size > 12 }
+  }
+}
