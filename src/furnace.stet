@@ -37,6 +37,12 @@ pub fn Furnace.time_in_hand(self, heat: F64) -> F64 {
   if heat <= cold_below { 0.0 } else { @half_life.float_seconds() * (heat / cold_below).log2() }
 }
 
+// The time still in hand at the end of a stroke's wait, or none if the furnace has gone cold.
+pub fn Furnace.spare_after(self, stroke: Stroke) -> F64? {
+  left = stroke.heat * stroke.kept
+  if left >= cold_below { @time_in_hand(left) } else { none }
+}
+
 // How much of a stroke's wait is cold, if the wait begins with this much heat.
 fn Furnace.cold_during(self, stroke: Stroke, heat: F64) -> F64 {
   if heat * stroke.kept >= cold_below { 0.0 } else { max(stroke.wait - @time_in_hand(heat), 0.0) }

@@ -8,6 +8,7 @@ import ./lettering
 import ./print { Line }
 import ./record { Record }
 import ./show { Show }
+import ./small_print
 import ./wording
 
 pub type Width = Int where 60 <= it <= 500
@@ -26,6 +27,7 @@ pub fn draw(take record: Record, design: Design) -> List<Line> {
     masthead(show, width) + provenance(design, width),
     headlines.draw(show, width),
     stage(show, width),
+    small_print.draw(show, width),
   ]
   frame.framed(sections.flat_map(section => [Line()] + section), inner_width)
 }
@@ -33,8 +35,7 @@ pub fn draw(take record: Record, design: Design) -> List<Line> {
 fn masthead(show: Show, width: Int) -> List<Line> {
   record = show.record
   pushes = wording.pushes(record.pushes.size)
-  (first, last) = (wording.date(record.first().date), wording.date(record.last().date))
-  dates = if first == last { "on {first}" } else { "{first} to {last}" }
+  dates = wording.dates(record.first().date, record.last().date)
   title(show, width)
     + print.paragraph("AT AN IMAGINED FURNACE IN ANCIENT AKSUM", :gold, width)
     + print.paragraph(

@@ -27,6 +27,10 @@ pub fn month(date: time.Date) -> Str { time.month_names[date.month - 1][..3] }
 
 pub fn date(day: time.Date) -> Text { "{day.day} {month(day)} {day.year}" }
 
+pub fn dates(first: time.Date, last: time.Date) -> Text {
+  if first == last { "on {date(first)}" } else { "{date(first)} to {date(last)}" }
+}
+
 pub fn list(names: [Text]) -> Text {
   if names.size < 2 { return names.join("") }
   "{names[..names.size - 1].join(", ")} and {names[names.size - 1]}"
