@@ -7,6 +7,7 @@ import ./headlines
 import ./lettering
 import ./print { Line }
 import ./record { Record }
+import ./scene
 import ./show { Show }
 import ./small_print
 import ./wording
@@ -53,7 +54,7 @@ fn provenance(design: Design, width: Int) -> List<Line> {
 
 // The crew's colors need a darker ground than the poster's red.
 fn stage(show: Show, width: Int) -> List<Line> {
-  panel = [Line()] + chart.draw(show, width) + [Line()]
+  panel = [Line()] + scene.draw(show, width) + [Line()] + chart.draw(show, width) + [Line()]
   [frame.heading("AT THE BELLOWS", width)]
     + panel.map(line => print.on_paper(print.centered(line, width), :night))
 }

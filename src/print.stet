@@ -18,6 +18,11 @@ pub table Ink | code: Int | basic: Int {
   night       | 233       | 0
   ash         | 248       | 7
   frost       | 111       | 12
+  hair        | 238       | 8
+  skin        | 94        | 3
+  leather     | 180       | 7
+  earth       | 95        | 1
+  clay        | 131       | 1
   turquoise   | 44        | 14
   rose        | 211       | 13
   leaf        | 113       | 10
