@@ -17,6 +17,7 @@ pub table Problem | message: LogLine {
 
 const date_shape = "0000-00-00"
 const padding = ascii_set(" \t,\"")
+const spaces_and_quotes = ascii_set(" \"")
 const separators = ascii_set("\t,")
 const time_chars = ascii_set("0123456789:.")
 const offset_chars = ascii_set("0123456789:")
@@ -29,7 +30,7 @@ pub fn parse(line: Str) -> Entry {
   (since_midnight, rest) = read_time(line[end..])
 
   before = line[..start]
-  is_date_first = before.trim_chars(padding).is_empty()
+  is_date_first = before.trim_chars(spaces_and_quotes).is_empty()
   name = read_name(if is_date_first { before_note(next_field(rest)) } else { before })
   Entry { at: date.start_of_day() + since_midnight, date, name }
 }
@@ -49,7 +50,7 @@ fn means_who(word: Str) -> Bool {
 }
 
 // Makes text that a person typed fit for the poster, or returns none if it could upset a terminal.
-pub fn tidy(text: Str) -> Text? {
+fn tidy(text: Str) -> Text? {
   tidied = unicode.nfc(unicode.words(text).join(" "))
   if tidied.chars.any(c => c.is_unsafe_to_print()) { none } else { tidied }
 }
@@ -96,9 +97,10 @@ fn parse_clock(text: Str) -> Duration? {
   moment - Moment.epoch()
 }
 
-// Reads Z, +03:00, +0300 or +03. A time with none of them counts as UTC.
+// Reads Z, UTC, +03:00, +0300 or +03. A time with none of them counts as UTC.
 fn read_offset(text: Str) -> (Duration, Str) {
   if text.strip_prefix("Z") is some(rest) { return (0s, rest) }
+  if text.strip_prefix(" UTC") is some(rest) and is_word_end(rest) { return (0s, rest) }
   signed = text.trim_prefix(" ")
   if not (has_shape(signed, "+0") or has_shape(signed, "-0")) { return (0s, text) }
 

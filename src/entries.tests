@@ -24,6 +24,7 @@ test "a time of day, with or without an offset" {
   when = each(
     "2024-03-01 9:30",
     "2024-03-01,09:30",
+    "2024-03-01 09:30:00 UTC",
     "2024-03-01T09:30:00.000000Z",
     "2024-03-01T12:30+03:00",
     "2024-03-01 12:30:00 +0300",
@@ -44,6 +45,7 @@ test "a line that would have to be guessed at is refused" {
     "2024-03-01 {each("25:00", "2:30 PM", "2:30pm", "10:00+3", "1:2")} Ada"
   ) fails :bad_time
   expect parse("2024-03-01{each("", " 10:00", ",,beans", "\t\tbeans", " \u{200b}")}") fails :no_name
+  expect parse("{each(",", "\t", `"",`)}2024-03-01,beans") fails :no_name
   expect parse(`2024-03-01,"Ada`) fails :unclosed_quote
   expect parse("2024-03-01 A{each("\u{1b}[2J", "\u{202e}", "\u{9b}")}da") fails :unsafe_name
 }

@@ -25,7 +25,7 @@ pub fn parse(input: [u8]) -> Record? {
     text = unicode.trim(line)
     if text.is_empty() or text.starts_with("#") { continue }
     if found.is_empty() and entries.is_heading(text) { continue }
-    found.push(entries.parse(text) catch problem { fail BadLine { number, problem } })
+    found.push(entries.parse(line.trim_end()) catch problem { fail BadLine { number, problem } })
   }
 
   Record.of(found)

@@ -16,6 +16,7 @@ test "one person goes by their commonest spelling, and repeated entries all coun
 expect parse("") is none and parse("date,name\n# nothing yet\n") is none
 expect parse("2024-03-01 Ada\n\nBen") fails BadLine { number: 3, problem: :no_date }
 expect parse("2024-03-01 Ada\ndate,name") fails BadLine { number: 2, problem: :no_date }
+expect parse("\t2024-03-01\tbeans") fails BadLine { number: 1, problem: :no_name }
 expect parse([0xff]) fails BadLine { number: 1, problem: :not_utf8 }
 
 test "every entry is kept, whatever the order" (turns: Turns) {
