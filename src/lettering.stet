@@ -1,5 +1,6 @@
 // Sets words in big letters.
 import text_search
+import unicode
 import unicode/wrapping
 import ./billing { Letters }
 import ./fonts { Glyph }
@@ -35,13 +36,26 @@ pub fn set(words: Str, letters: Letters, ink: Ink, width: Int) -> List<Line>? {
   rows.flat_map(row => face.draw(row, ink).lines())
 }
 
-// Accents are dropped, so whoever uses big letters has to give the name as it's written too.
-fn Face.break_into_rows(self, words: Str, width: Int) -> List<Text>? {
-  capitals = text_search.fold(words).upper_ascii().replace("’", "'")
-  if capitals.is_blank() or not capitals.chars.all(c => c == ' ' or fonts.slab.has(c)) {
-    return none
+// The words in the fonts' own characters, or none if they have a letter that the fonts lack.
+// Accents and symbols are dropped, so whoever uses big letters has to give the name as it's written
+// too.
+fn spell(words: Str) -> Text? {
+  var spelled = ""
+  for c in text_search.fold(words).upper_ascii().replace("’", "'").chars {
+    if fonts.slab.has(c) {
+      spelled.push_char(c)
+    } else if unicode.is_letter(c) or unicode.is_digit(c) {
+      return none
+    } else {
+      spelled.add(" ")
+    }
   }
 
+  if spelled.is_blank() { none } else { spelled }
+}
+
+fn Face.break_into_rows(self, words: Str, width: Int) -> List<Text>? {
+  capitals = try spell(words)
   rows = wrapping.at_spaces(capitals, F64(width), word => F64(@width_of(word)))
   if rows.size > max_rows or rows.any(row => @width_of(row) > width) { return none }
   rows

@@ -4,11 +4,14 @@ fn drawn(words: Str, letters: Letters, width: Int = 72) -> List<Line> {
 
 expect print.render(drawn("Hé", :small), :plain) == "█ █ █▀▀ \n█▀█ █▀  \n▀ ▀ ▀▀▀ \n"
 
+expect drawn(each("Mum ❤️", "@mum", "(Mum!)"), :tall) == drawn("Mum", :tall)
+expect spell("Søren Łuß") == "SOREN LUSS"
+
 test "a longer name gets narrower letters, and then ordinary ones" {
   expect fits(each("Almaz", "Aunt May"), 72) == [:small, :medium, :narrow, :tall, :giant]
   expect fits("Margaret", 72) == [:small, :medium, :narrow, :tall]
   expect fits("Christopher", 72) == [:small, :narrow]
-  expect fits(each("Wolfeschlegelsteinhausen", "ሰላም", "Ada!"), 72).is_empty()
+  expect fits(each("Wolfeschlegelsteinhausen", "ሰላም", "🔥"), 72).is_empty()
 }
 
 test "each lettering takes more ink than the one below it" {
