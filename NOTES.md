@@ -19,3 +19,22 @@
 7. No name can break the poster's frame or send commands to my terminal.
 
 ## Other rules
+- The fitted half-life is the shortest round one at which the whole crew keeps the furnace warm four
+  fifths of the time. So one very long silence slows the fade for the whole record.
+- A date with no time is midnight, and a time with no offset is UTC. Dates are printed as they were
+  written, but the chart's axis is in UTC.
+- Names that differ only in case or spacing are one person, shown by their commonest spelling.
+  Accents tell people apart. A repeated line is another push.
+- Big letters cover A to Z and digits. They drop accents and symbols, and the caption has the name
+  as written. A headliner whose name can't be drawn (another script, or too long), or a tie of more
+  than three, goes on a gold plaque, and then everything else is in ordinary type.
+- A solo is one person's pushes at two or more moments, with nobody else's between or beside them,
+  on a fire that stays warm. It's measured from its first push to its last.
+- The narrowest rescue is the push that found the least warmth left. Relighting a cold furnace isn't
+  a rescue. All who pushed at that moment share it. Of equal solos or rescues, the earliest is named.
+- The heat band shows each column's peak, as the time that the fire could then have lasted unaided.
+- If anyone has more than twelve pushes in one column, every stroke stands for up to several pushes,
+  and the key says how many. There are twelve colors, and a larger crew repeats them.
+- Every person has a lane and a place on the bill. The picture has as many of them as fit, from the
+  top of the bill.
+- Input with no entries in it, such as an empty file, counts as no data.
