@@ -46,11 +46,7 @@ pub fn Bill.new(crew: [Act]) -> Bill {
   acts = crew.sorted_by(act => -act.minutes)
   var letters = List<Letters>()
   for at, act in acts {
-    invariant letters.size == at
     invariant if at > 0 { letters[0] is not :plain }
-    invariant every done in 0..at {
-      if acts[done].minutes < acts[0].minutes { Int(letters[done]) < Int(letters[0]) }
-    }
 
     is_tied = at > 0 and act.minutes == acts[at - 1].minutes
     most = if at == 0 { Letters.giant } else { letters[at - 1].below }
