@@ -23,6 +23,7 @@
   fifths of the time. So one very long silence slows the fade for the whole record.
 - A date with no time is midnight, and a time with no offset is UTC. Dates are printed as they were
   written, but the chart's axis is in UTC.
+- Lines end with LF or CR LF. A carriage return inside a line is refused, even in a note or a comment.
 - Names that differ only in case or spacing are one person, shown by their commonest spelling.
   Accents tell people apart. A repeated line is another push.
 - Big letters cover A to Z and digits. They drop accents and symbols, and the caption has the name

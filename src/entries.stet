@@ -7,6 +7,7 @@ pub data Entry { at: Moment, date: time.Date, name: Text }
 
 pub table Problem | message: LogLine {
   not_utf8        | "the line isn't UTF-8"
+  stray_return    | "there's a carriage return inside the line; lines have to end with LF or CR LF"
   no_date         | "expected a date such as 2024-03-01, and a name"
   bad_date        | "there's no such date"
   bad_time        | "expected a 24-hour time such as 14:30, 14:30:05 or 14:30:05+03:00"

@@ -23,6 +23,9 @@ pub fn parse(input: [u8]) -> Record? {
     number += 1
     line = bytes.utf8() else fail BadLine { number, problem: :not_utf8 }
     text = unicode.trim(line)
+
+    // Otherwise, lines that end with a bare CR would pass as one entry's note, or as one comment.
+    if text.has('\r') { fail BadLine { number, problem: :stray_return } }
     if text.is_empty() or text.starts_with("#") { continue }
     if found.is_empty() and entries.is_heading(text) { continue }
     found.push(entries.parse(line.trim_end()) catch problem { fail BadLine { number, problem } })

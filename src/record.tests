@@ -19,6 +19,11 @@ expect parse("2024-03-01 Ada\ndate,name") fails BadLine { number: 2, problem: :n
 expect parse("\t2024-03-01\tbeans") fails BadLine { number: 1, problem: :no_name }
 expect parse([0xff]) fails BadLine { number: 1, problem: :not_utf8 }
 
+test "lines that end with a bare carriage return are refused, and not read as one" {
+  first = each("2024-03-01 Ada", "2024-03-01,Ada,beans", "date,name,note", "# spring")
+  expect parse("{first}\r2024-03-09,Ben\r") fails BadLine { number: 1, problem: :stray_return }
+}
+
 test "every entry is kept, whatever the order" (turns: Turns) {
   record = record_from(turns)
   expect record == record_from(turns.reversed())
