@@ -24,6 +24,8 @@
 - A date with no time is midnight, and a time with no offset is UTC. Dates are printed as they were
   written, but the chart's axis is in UTC.
 - Lines end with LF or CR LF. A carriage return inside a line is refused, even in a note or a comment.
+- A heading or a byte-order mark is skipped on any line, so records can be sorted or joined. A line
+  that looks like a heading but has a date is refused.
 - Names that differ only in case or spacing are one person, shown by their commonest spelling.
   Accents tell people apart. A repeated line is another push.
 - Big letters cover A to Z and digits. They drop accents and symbols, and the caption has the name

@@ -9,6 +9,7 @@ pub table Problem | message: LogLine {
   not_utf8        | "the line isn't UTF-8"
   stray_return    | "there's a carriage return inside the line; lines have to end with LF or CR LF"
   no_date         | "expected a date such as 2024-03-01, and a name"
+  dated_heading   | "this could be a heading or an entry; to skip it, begin it with #"
   bad_date        | "there's no such date"
   bad_time        | "expected a 24-hour time such as 14:30, 14:30:05 or 14:30:05+03:00"
   no_name         | "there's a date but no name"
@@ -16,6 +17,7 @@ pub table Problem | message: LogLine {
   unsafe_name     | "the name has a control character in it"
 }
 
+const byte_order_mark = "\u{feff}"
 const date_shape = "0000-00-00"
 const padding = ascii_set(" \t,\"")
 const spaces_and_quotes = ascii_set(" \"")
@@ -23,8 +25,22 @@ const separators = ascii_set("\t,")
 const time_chars = ascii_set("0123456789:.")
 const offset_chars = ascii_set("0123456789:")
 
+// Returns none for a blank line, a comment or a heading. A line means the same wherever it stands,
+// so that records can be sorted, or joined together.
+pub fn read_line(bytes: [u8]) -> Entry? {
+  line = (bytes.utf8() else fail Problem.not_utf8).trim_prefix(byte_order_mark)
+  text = unicode.trim(line)
+
+  // Otherwise, lines that end with a bare CR would pass as one entry's note, or as one comment.
+  if text.has('\r') { fail Problem.stray_return }
+  if text.is_empty() or text.starts_with("#") { return none }
+  if not is_heading(text) { return parse(line.trim_end()) }
+  if find_date(text) is not none { fail Problem.dated_heading }
+  none
+}
+
 // The date may come before the name or after it. Anything after both is a note, and is ignored.
-pub fn parse(line: Str) -> Entry {
+fn parse(line: Str) -> Entry {
   start = find_date(line) else fail Problem.no_date
   end = start + date_shape.size
   date = time.Date.parse(line[start..end]) else fail Problem.bad_date
@@ -38,16 +54,19 @@ pub fn parse(line: Str) -> Entry {
 
 // Recognizes a spreadsheet's first row, such as "date,name". Any other line needs a date, so that
 // an entry which has lost its date is never skipped as a heading.
-pub fn is_heading(line: Str) -> Bool {
-  cells = line.split_in(separators).map(cell => cell.trim_chars(padding).lower_ascii())
-  [first, second, ..] = cells else return false
-  (means_when(first) and means_who(second)) or (means_who(first) and means_when(second))
+fn is_heading(line: Str) -> Bool {
+  (first, some(rest)) = line.cut_in(separators) else return false
+  second = rest.cut_in(separators).0
+  (is_one_of(first, when_words) and is_one_of(second, who_words))
+    or (is_one_of(first, who_words) and is_one_of(second, when_words))
 }
 
-fn means_when(word: Str) -> Bool { word is "date" | "when" | "time" | "timestamp" | "day" }
+const when_words: List<Text> = ["date", "when", "time", "timestamp", "day"]
+const who_words: List<Text> = ["name", "who", "person", "author", "sender", "from"]
 
-fn means_who(word: Str) -> Bool {
-  word is "name" | "who" | "person" | "author" | "sender" | "from"
+fn is_one_of(cell: Str, words: [Text]) -> Bool {
+  word = cell.trim_chars(padding)
+  words.any(other => word.equals_no_case_ascii(other))
 }
 
 // Makes text that a person typed fit for the poster, or returns none if it could upset a terminal.

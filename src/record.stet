@@ -14,21 +14,13 @@ pub type Record { pub readonly names: List<Text>, pub readonly pushes: List<Push
 
 pub data BadLine { number: Int, problem: entries.Problem }
 
-const byte_order_mark = "\u{feff}"
-
 // Returns none if the input has no entries.
 pub fn parse(input: [u8]) -> Record? {
   var found = List<Entry>(), number = 0
-  for bytes in (input.strip_prefix(byte_order_mark) else input).split('\n') {
+  for line in input.split('\n') {
     number += 1
-    line = bytes.utf8() else fail BadLine { number, problem: :not_utf8 }
-    text = unicode.trim(line)
-
-    // Otherwise, lines that end with a bare CR would pass as one entry's note, or as one comment.
-    if text.has('\r') { fail BadLine { number, problem: :stray_return } }
-    if text.is_empty() or text.starts_with("#") { continue }
-    if found.is_empty() and entries.is_heading(text) { continue }
-    found.push(entries.parse(line.trim_end()) catch problem { fail BadLine { number, problem } })
+    read = entries.read_line(line) catch problem { fail BadLine { number, problem } }
+    if read is some(entry) { found.push(entry) }
   }
 
   Record.of(found)
