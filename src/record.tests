@@ -1,4 +1,5 @@
 import ./samples { Turns, record_from, record_of }
+import ./written { Ending, Rows }
 
 test "headings, comments, blank lines and Windows line endings aren't entries" {
   record = record_of("\u{feff}date,name\r\n# spring\r\n\r\n2024-03-09,Ben\r\n2024-03-01,Ada\r\n")
@@ -40,4 +41,56 @@ test "every entry is kept, whatever the order" (turns: Turns) {
   expect record.pushes.map(push => push.at).is_sorted()
   expect record.pushes.map(push => "{push.at.seconds() / 3600} {record.names[push.who]}").sorted()
     == turns.map(turn => "{turn.hour} {turn.who.name}").sorted()
+}
+
+test "each line is one push by the right person, or is skipped" (rows: Rows, ending: Ending) {
+  entered = written.jottings(rows)
+  record = parse(written.joined(written.lines(rows), ending)) else {
+    expect entered.is_empty()
+    return
+  }
+
+  expect record.names.size == Set.of(entered.map(entry => "{entry.spelling.person}")).size
+  expect record.pushes.map(push => "{push.at} {push.date} {record.names[push.who]}").sorted()
+    == entered
+      .map(entry => "{entry.at()} {entry.date()} {written.name_of(entry.spelling.person, entered)}")
+      .sorted()
+}
+
+table Mistake | typed: Str                  | problem: entries.Problem {
+  undated     | "Ada, yesterday #1"         | :no_date
+  one_word    | "date"                      | :no_date
+  half_a_head | "Ada,date"                  | :no_date
+  leap_day    | "2023-02-29 Ada"            | :bad_date
+  afternoon   | "2024-03-01 2:30 pm Ada"    | :bad_time
+  far_offset  | "2024-03-01 2:30+25:00 Ada" | :bad_time
+  nameless    | "2024-03-01,,beans"         | :no_name
+  open_quote  | `2024-03-01,"Ada`           | :unclosed_quote
+  escape      | "2024-03-01 \u{1b}[2JAda"   | :unsafe_name
+}
+
+test "the first line that can't be read is named, whatever surrounds it" (
+  before: Rows,
+  mistake: Mistake,
+  after: Rows,
+  ending: Ending,
+) {
+  lines = written.lines(before) + ["{mistake.typed}"] + written.lines(after) + ["nor this"]
+  expect parse(written.joined(lines, ending)) fails BadLine { number, problem }
+    and number == before.size + 1
+    and problem == mistake.problem
+}
+
+test "shuffling the lines changes nothing, whatever their spellings and offsets" (
+  rows: Rows,
+  seed: Int,
+) {
+  expect parse(written.lines(rows).join("\n"))
+    == parse(written.lines(written.shuffled(rows, seed)).join("\n"))
+}
+
+test "nor does the order of one person's two dates for the same moment" {
+  (east, west) = ("2024-03-02 01:00+03:00 Ada", "2024-03-01 22:00 Ada")
+  record = record_of(each("{east}\n{west}", "{west}\n{east}"))
+  expect record.pushes.map(push => "{push.date}") == ["2024-03-01", "2024-03-02"]
 }
