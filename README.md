@@ -20,7 +20,7 @@ whoever the fire most depended on, who may have written only three times.
 Each line is one entry, with a date and a name in either order. The lines can be in any order.
 
     2025-01-04 Tom
-    2025-01-06 18:30 Aunt Mina: anything after a colon, comma or tab is a note
+    2025-01-06 18:30 Aunt Mina: anything after a comma, a tab, or a colon and a space is a note
     2025-01-09T07:15:00+03:00,"Okafor, Ife"
     Ruth, 2025-03-19
 

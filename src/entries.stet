@@ -48,7 +48,7 @@ fn parse(line: Str) -> Entry {
 
   before = line[..start]
   is_date_first = before.trim_chars(spaces_and_quotes).is_empty()
-  name = read_name(if is_date_first { before_note(next_field(rest)) } else { before })
+  name = read_name(before_note(if is_date_first { next_field(rest) } else { before }))
   Entry { at: date.start_of_day() + since_midnight, date, name }
 }
 
@@ -135,8 +135,8 @@ fn is_word_end(rest: Str) -> Bool { rest.is_empty() or padding.has(rest[0]) or r
 
 // Otherwise "2:30 pm Ada" would be somebody called "pm Ada", twelve hours early.
 fn begins_with_am_or_pm(text: Str) -> Bool {
-  (word, _) = unicode.split_prefix_where(text.trim_start(), c => c is not ' ' | '\t' | ',' | '"')
-  word.lower_ascii() is "am" | "pm" | "a.m." | "p.m."
+  (word, _) = text.trim_start().cut_in(padding)
+  word.trim_suffix(":").lower_ascii() is "am" | "pm" | "a.m." | "p.m."
 }
 
 // Steps over the end of the date's field and one separator, so that an empty name isn't mistaken

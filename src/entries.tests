@@ -15,6 +15,7 @@ test "a date and a name, in either order, with or without a note" {
     "Aunt May 2024-03-01",
     "Aunt May: 2024-03-01",
     "Aunt May, 2024-03-01, beans",
+    "Aunt May: posted on 2024-03-01",
     `"Aunt May","2024-03-01"`,
   )
   expect read(line) == "2024-03-01T00:00:00.000Z Aunt May"
@@ -36,13 +37,14 @@ test "a time of day, with or without an offset" {
 expect "{parse("2024-02-29 23:30-10 Zoe").date}" == "2024-02-29"
 expect parse(`2024-03-01,"May, ""Aunt"": yes",x`).name == `May, "Aunt": yes`
 expect parse("2024-03-01 ሰላም").name == "ሰላም"
+expect parse("2024-03-01 @ada:example.org: hello").name == "@ada:example.org"
 expect parse("2024-03-01 10:00 Amy").name == "Amy"
 
 test "a line that would have to be guessed at is refused" {
   expect parse(each("Ada", "01/03/2024 Ada", "12024-03-01 Ada")) fails :no_date
   expect parse(each("2023-02-29 Ada", "2024-03-011 Ada")) fails :bad_date
   expect parse(
-    "2024-03-01 {each("25:00", "2:30 PM", "2:30pm", "10:00+3", "1:2")} Ada"
+    "2024-03-01 {each("25:00", "2:30 PM", "2:30pm", "2:30 pm:", "10:00+3", "1:2")} Ada"
   ) fails :bad_time
   expect parse("2024-03-01{each("", " 10:00", ",,beans", "\t\tbeans", " \u{200b}")}") fails :no_name
   expect parse("{each(",", "\t", `"",`)}2024-03-01,beans") fails :no_name
