@@ -28,6 +28,9 @@ const offset_chars = ascii_set("0123456789:")
 // Returns none for a blank line, a comment or a heading. A line means the same wherever it stands,
 // so that records can be sorted, or joined together.
 pub fn read_line(bytes: [u8]) -> Entry? {
+  // A line is skipped for those reasons and no others.
+  claim (succeeds and result is none) == is_skipped(bytes)
+
   line = (bytes.utf8() else fail Problem.not_utf8).trim_prefix(byte_order_mark)
   text = unicode.trim(line)
 
@@ -37,6 +40,13 @@ pub fn read_line(bytes: [u8]) -> Entry? {
   if not is_heading(text) { return parse(line.trim_end()) }
   if find_date(text) is not none { fail Problem.dated_heading }
   none
+}
+
+spec fn is_skipped(bytes: [u8]) -> Bool {
+  line = bytes.utf8() else return false
+  text = unicode.trim(line.trim_prefix(byte_order_mark))
+  not text.has('\r')
+    and (text.is_empty() or text[0] == '#' or (is_heading(text) and find_date(text) is none))
 }
 
 // The date may come before the name or after it. Anything after both is a note, and is ignored.

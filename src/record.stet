@@ -16,14 +16,39 @@ pub data BadLine { number: Int, problem: entries.Problem }
 
 // Returns none if the input has no entries.
 pub fn parse(input: [u8]) -> Record? {
+  spec lines = input.parts('\n')
+
+  // Every line is read, and each that isn't skipped becomes one push.
+  claim if succeeds { all_can_be_read(lines) }
+  claim if succeeds { (result?.pushes.size else 0) == entries_in(lines).size }
+
+  // Or else the first line that can't be read is named, with its own problem.
+  claim if fails BadLine { number, problem } {
+    1 <= number <= lines.size
+      and all_can_be_read(lines[..number - 1])
+      and entries.read_line(lines[number - 1]) fails reason
+      and reason == problem
+  }
+
   var found = List<Entry>(), number = 0
   for line in input.split('\n') {
+    invariant number <= lines.size and _rest.remaining() == lines[number..]
+    invariant all_can_be_read(lines[..number]) and found == entries_in(lines[..number])
+
     number += 1
     read = entries.read_line(line) catch problem { fail BadLine { number, problem } }
     if read is some(entry) { found.push(entry) }
   }
 
   Record.of(found)
+}
+
+spec fn all_can_be_read(lines: [[u8]]) -> Bool {
+  every line in lines { entries.read_line(line) succeeds }
+}
+
+spec fn entries_in(lines: [[u8]]) -> [Entry] {
+  lines.flat_map(line => if entries.read_line(line) returns some(entry) { [entry] } else { [] })
 }
 
 // Returns none if there are no entries.
