@@ -8,9 +8,11 @@ pub type Person = Size
 
 pub data Push { at: Moment, date: time.Date, who: Person }
 
-// The names are in alphabetical order, and the pushes in order of time.
 pub type Record { pub readonly names: List<Text>, pub readonly pushes: List<Push> }
   where pushes.size > 0
+  claim is_alphabetical(@names)
+  claim every push in @pushes { push.who < @names.size }
+  claim every at in 1..@pushes.size { @pushes[at - 1].at <= @pushes[at].at }
 
 pub data BadLine { number: Int, problem: entries.Problem }
 
@@ -18,9 +20,10 @@ pub data BadLine { number: Int, problem: entries.Problem }
 pub fn parse(input: [u8]) -> Record? {
   spec lines = input.parts('\n')
 
-  // Every line is read, and each that isn't skipped becomes one push.
+  // Every line is read, and each that isn't skipped becomes one push by the right person.
   claim if succeeds { all_can_be_read(lines) }
-  claim if succeeds { (result?.pushes.size else 0) == entries_in(lines).size }
+  claim if succeeds { (result is none) == entries_in(lines).is_empty() }
+  claim if succeeds and result is some(record) { record.is_made_from(entries_in(lines)) }
 
   // Or else the first line that can't be read is named, with its own problem.
   claim if fails BadLine { number, problem } {
@@ -55,31 +58,88 @@ spec fn entries_in(lines: [[u8]]) -> [Entry] {
 pub fn Record.of(found: [Entry]) -> Record? {
   claim (result is none) == found.is_empty()
   claim if result is some(record) { record.pushes.size == found.size }
+  claim if result is some(record) { record.is_made_from(found) }
 
   if found.is_empty() { return none }
-  (names, people) = identify(found)
+  (names, people) = identify(spellings_in(found))
   var pushes = found.map(entry => Push {
     at: entry.at,
     date: entry.date,
     who: people.get(entry.name) else panic("every spelling was identified"),
   })
 
+  prove every i, push in pushes {
+    push.who < names.size and key_of(names[push.who]) == key_of(found[i].name)
+  }
+
+  prove pushes.map(push => deed_of(names, push))
+    == found.map(entry => (entry.at, entry.date, key_of(entry.name)))
+  spec unsorted = pushes
   pushes.sort_by(push => (push.at, push.date.day_number(), push.who))
+  proof permutation_map(pushes, unsorted, push => deed_of(names, push))
   Record { names, pushes }
+}
+
+// Each entry is one push, with its moment and its date, by the person whose name it has.
+spec fn Record.is_made_from(self, found: [Entry]) -> Bool {
+  is_permutation(
+    @pushes.map(push => deed_of(@names, push)),
+    found.map(entry => (entry.at, entry.date, key_of(entry.name))),
+  )
+}
+
+spec fn deed_of(names: [Text], push: Push) -> (Moment, time.Date, [u8]) {
+  (push.at, push.date, if push.who < names.size { key_of(names[push.who]) } else { [] })
+}
+
+// Two names are one person's if they have the same key.
+spec fn key_of(name: Str) -> [u8] { unicode.name_key(name).bytes }
+
+// Nobody is listed twice.
+spec fn is_alphabetical(names: [Text]) -> Bool {
+  every later in 0..names.size {
+    every earlier in 0..later { key_of(names[earlier]).less(key_of(names[later])) }
+  }
+}
+
+// One way that a person's name was written, and how often.
+data Spelling { key: Text, uses: Int, name: Text }
+
+// Each person's spellings come together, with the commonest first.
+fn spellings_in(found: [Entry]) -> List<Spelling> {
+  claim is_grouped(result)
+
+  var counts = Map<Text, Int>()
+  for entry in found { counts.increment(entry.name) }
+  var spellings = counts.map((name, uses) => Spelling { key: unicode.name_key(name), uses, name })
+  spellings.sort_by(spelling => (spelling.key[..], -spelling.uses, spelling.name[..]))
+  spellings
+}
+
+spec fn is_grouped(spellings: [Spelling]) -> Bool {
+  every at, spelling in spellings {
+    spelling.key == key_of(spelling.name) and (at == 0 or spellings[at - 1].key <= spelling.key)
+  }
 }
 
 // Names that differ only in case are one person, who goes by their commonest spelling. Returns the
 // people's names, and the person that each spelling means.
-fn identify(found: [Entry]) -> (List<Text>, Map<Text, Person>) {
-  var uses = Map<Text, Int>()
-  for entry in found { uses.increment(entry.name) }
-  var spellings = uses.map((name, count) => (unicode.name_key(name), -count, name))
-  spellings.sort()
+fn identify(spellings: [Spelling]) -> (List<Text>, Map<Text, Person>) {
+  proved require is_grouped(spellings)
+  claim is_alphabetical(result.0)
+  claim every name, who in result.1 {
+    who < result.0.size and key_of(result.0[who]) == key_of(name)
+  }
 
   var names = List<Text>(), people = Map<Text, Person>()
-  for same in spellings.chunks_by(((key, _, _)) => key) {
-    for (_, _, name) in same { people[name] = names.size }
-    names.push(same[0].2)
+  for at, spelling in spellings {
+    invariant (at == 0) == names.is_empty()
+    invariant if at > 0 { key_of(names[names.size - 1]) == spellings[at - 1].key }
+    invariant every name, who in people { who < names.size and key_of(names[who]) == key_of(name) }
+    invariant is_alphabetical(names)
+
+    if at == 0 or spelling.key != spellings[at - 1].key { names.push(spelling.name) }
+    people[spelling.name] = names.size - 1
   }
 
   (names, people)
