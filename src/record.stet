@@ -1,4 +1,6 @@
 // A whole record, in a form that doesn't depend on the order of its lines.
+part proofs/record
+
 import time
 import unicode
 import ./entries { Entry }
@@ -12,7 +14,11 @@ pub type Record { pub readonly names: List<Text>, pub readonly pushes: List<Push
   where pushes.size > 0
   claim is_alphabetical(@names)
   claim every push in @pushes { push.who < @names.size }
-  claim every at in 1..@pushes.size { @pushes[at - 1].at <= @pushes[at].at }
+  claim every at in 1..@pushes.size { not @pushes[at].comes_before(@pushes[at - 1]) }
+
+spec fn Push.comes_before(self, other: Push) -> Bool {
+  (@at, @date.day_number(), @who) < (other.at, other.date.day_number(), other.who)
+}
 
 pub data BadLine { number: Int, problem: entries.Problem }
 
@@ -50,8 +56,10 @@ spec fn all_can_be_read(lines: [[u8]]) -> Bool {
   every line in lines { entries.read_line(line) succeeds }
 }
 
-spec fn entries_in(lines: [[u8]]) -> [Entry] {
-  lines.flat_map(line => if entries.read_line(line) returns some(entry) { [entry] } else { [] })
+spec fn entries_in(lines: [[u8]]) -> [Entry] { lines.flat_map(line => entries_on(line)) }
+
+spec fn entries_on(line: [u8]) -> [Entry] {
+  if entries.read_line(line) returns some(entry) { [entry] } else { [] }
 }
 
 // Returns none if there are no entries.
@@ -61,7 +69,15 @@ pub fn Record.of(found: [Entry]) -> Record? {
   claim if result is some(record) { record.is_made_from(found) }
 
   if found.is_empty() { return none }
-  (names, people) = identify(spellings_in(found))
+  spellings = spellings_in(found)
+  (names, people) = identify(spellings)
+  prove every at in 0..spellings.size {
+    if at == 0 or spellings[at - 1].key != spellings[at].key { is_usual(spellings[at].name, found) }
+  } by {
+    first_is_usual(spellings, at, found)
+  }
+
+  prove every name in names { is_usual(name, found) }
   var pushes = found.map(entry => Push {
     at: entry.at,
     date: entry.date,
@@ -80,17 +96,35 @@ pub fn Record.of(found: [Entry]) -> Record? {
   Record { names, pushes }
 }
 
-// Each entry is one push, with its moment and its date, by the person whose name it has.
+// Each entry is one push, with its moment and its date, by the person whose name it has. The
+// crew is those people and no others, each under their usual spelling.
 spec fn Record.is_made_from(self, found: [Entry]) -> Bool {
   is_permutation(
     @pushes.map(push => deed_of(@names, push)),
     found.map(entry => (entry.at, entry.date, key_of(entry.name))),
   )
+    and (every name in @names { is_usual(name, found) })
+    and (every entry in found {
+      any name in @names { key_of(name) == key_of(entry.name) }
+    })
+}
+
+// The name is its person's commonest spelling, or of several the first in Unicode's order.
+spec fn is_usual(name: Str, found: [Entry]) -> Bool {
+  uses = uses_of(name, found)
+  uses > 0 and every entry in found {
+    if key_of(entry.name) == key_of(name) {
+      uses_of(entry.name, found) < uses
+        or (uses_of(entry.name, found) == uses and name <= entry.name)
+    }
+  }
 }
 
 spec fn deed_of(names: [Text], push: Push) -> (Moment, time.Date, [u8]) {
   (push.at, push.date, if push.who < names.size { key_of(names[push.who]) } else { [] })
 }
+
+spec fn uses_of(name: Str, found: [Entry]) -> Int { found.count(entry => entry.name == name) }
 
 // Two names are one person's if they have the same key.
 spec fn key_of(name: Str) -> [u8] { unicode.name_key(name).bytes }
@@ -108,18 +142,20 @@ data Spelling { key: Text, uses: Int, name: Text }
 // Each person's spellings come together, with the commonest first.
 fn spellings_in(found: [Entry]) -> List<Spelling> {
   claim is_grouped(result)
+  claim are_ranked(result, found)
 
   var counts = Map<Text, Int>()
-  for entry in found { counts.increment(entry.name) }
+  for at, entry in found {
+    invariant every name: Text { (counts.get(name) else 0) == uses_of(name, found[..at]) }
+    invariant every _, uses in counts { uses > 0 }
+    invariant every done in found[..at] { counts.has(done.name) }
+
+    counts.increment(entry.name)
+  }
+
   var spellings = counts.map((name, uses) => Spelling { key: unicode.name_key(name), uses, name })
   spellings.sort_by(spelling => (spelling.key[..], -spelling.uses, spelling.name[..]))
   spellings
-}
-
-spec fn is_grouped(spellings: [Spelling]) -> Bool {
-  every at, spelling in spellings {
-    spelling.key == key_of(spelling.name) and (at == 0 or spellings[at - 1].key <= spelling.key)
-  }
 }
 
 // Names that differ only in case are one person, who goes by their commonest spelling. Returns the
@@ -127,6 +163,12 @@ spec fn is_grouped(spellings: [Spelling]) -> Bool {
 fn identify(spellings: [Spelling]) -> (List<Text>, Map<Text, Person>) {
   proved require is_grouped(spellings)
   claim is_alphabetical(result.0)
+  claim every name in result.0 {
+    any at in 0..spellings.size {
+      spellings[at].name == name and (at == 0 or spellings[at - 1].key != spellings[at].key)
+    }
+  }
+
   claim every name, who in result.1 {
     who < result.0.size and key_of(result.0[who]) == key_of(name)
   }
@@ -137,6 +179,11 @@ fn identify(spellings: [Spelling]) -> (List<Text>, Map<Text, Person>) {
     invariant if at > 0 { key_of(names[names.size - 1]) == spellings[at - 1].key }
     invariant every name, who in people { who < names.size and key_of(names[who]) == key_of(name) }
     invariant is_alphabetical(names)
+    invariant every name in names {
+      any i in 0..at {
+        spellings[i].name == name and (i == 0 or spellings[i - 1].key != spellings[i].key)
+      }
+    }
 
     if at == 0 or spelling.key != spellings[at - 1].key { names.push(spelling.name) }
     people[spelling.name] = names.size - 1
