@@ -75,8 +75,22 @@ fn biggest_for_tie(acts: [Act], most: Letters) -> Letters {
 pub data Place { people: List<Person>, minutes: Int, letters: Letters }
 
 pub fn Bill.places(self) -> List<Place> {
+  // The places are the bill again, in the same order, with each tie gathered into one.
+  claim credits_in(result) == @credits(@acts.size)
+  claim every place in result { not place.people.is_empty() }
+  claim every at in 1..result.size { result[at - 1].minutes > result[at].minutes }
+
   var places = List<Place>()
   for at, act in @acts {
+    invariant credits_in(places) == @credits(at)
+    invariant (at == 0) == places.is_empty()
+    invariant if places.last() is some(last) {
+      last.minutes == @acts[at - 1].minutes and last.letters == @letters[at - 1]
+    }
+
+    invariant every place in places { not place.people.is_empty() }
+    invariant every i in 1..places.size { places[i - 1].minutes > places[i].minutes }
+
     if at == 0 or act.minutes != @acts[at - 1].minutes {
       places.push(Place { people: [], minutes: act.minutes, letters: @letters[at] })
     }
@@ -85,4 +99,13 @@ pub fn Bill.places(self) -> List<Place> {
   }
 
   places
+}
+
+// Each person in turn, with their figure and their lettering.
+spec fn credits_in(places: [Place]) -> [(Person, Int, Letters)] {
+  places.flat_map(place => place.people.map(who => (who, place.minutes, place.letters)))
+}
+
+spec fn Bill.credits(self, count: Int) -> [(Person, Int, Letters)] {
+  range_list(0, min(count, @acts.size)).map(at => (@acts[at].who, @acts[at].minutes, @letters[at]))
 }

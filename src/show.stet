@@ -2,7 +2,7 @@
 import ./billing { Act, Bill, Letters }
 import ./furnace { Furnace, HalfLife }
 import ./pace
-import ./record { Person, Record }
+import ./record { Person, Push, Record }
 import ./wording
 
 // What one person did. `last` is the position of their last push in the record.
@@ -14,9 +14,32 @@ pub type Show {
   pub readonly bill: Bill,
   pub readonly tallies: List<Tally>,  // one for each person
 }
+  // Everyone in the record is billed, once.
+  claim @bill.acts.size == @record.names.size
+  claim every who in 0..@record.names.size { @bill.acts.count(act => act.who == who) == 1 }
+  // A tally counts all of its person's pushes, and points to their latest.
+  claim @tallies.size == @record.names.size
+  claim every who, tally in @tallies { tally.is_true_of(who, @record.pushes) }
+
+spec fn Tally.is_true_of(self, who: Int, pushes: [Push]) -> Bool {
+  @pushes == pushes.count(push => push.who == who)
+    and (if @pushes > 0 { @last < pushes.size and pushes[@last].who == who })
+    and (every at, push in pushes {
+      if push.who == who { at <= @last }
+    })
+}
 
 // `fits` gives the letterings in which a name can be set.
 pub fn Show.new(take record: Record, half_life: HalfLife?, fits: fn(Str) -> List<Letters>) -> Show {
+  claim result.record == old record
+  claim if half_life is some(given) { result.furnace.half_life == given }
+
+  // Each person is billed with their own figure.
+  claim every act in result.bill.acts {
+    act.minutes
+      == wording.to_minutes(result.furnace.cold_averted(result.record.names.size)[act.who])
+  }
+
   furnace = if half_life is some(given) {
     Furnace(record, given)
   } else {
@@ -32,6 +55,9 @@ pub fn Show.new(take record: Record, half_life: HalfLife?, fits: fn(Str) -> List
 
   var tallies = List.filled(record.names.size, Tally {})
   for at, push in record.pushes {
+    invariant tallies.size == record.names.size
+    invariant every who, tally in tallies { tally.is_true_of(who, record.pushes[..at]) }
+
     tallies[push.who] = Tally { pushes: tallies[push.who].pushes + 1, last: at }
   }
 
