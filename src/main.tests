@@ -1,5 +1,6 @@
 // These tests run the real main on a simulated machine.
 import server/scenarios { CommandResult, run_command }
+import ./samples { record_of }
 
 const letters = "2024-03-01 Ada\n2024-03-02 Ada\n2024-03-05 Ben\n2024-03-09 Ada\n"
 
@@ -13,6 +14,15 @@ test "a record comes from a file or from standard input" with scenarios {
     expect from_file.exit_code == 0 and from_file.stdout.contains("Ben")
     expect run_command("", input: letters) == from_file
     expect run_command("-", input: letters) == from_file
+  })
+}
+
+test "the whole poster is printed, as wide as was asked" with scenarios {
+  with_tool(() => {
+    lines = List.filled_by(28, at => "2024-02-{(at + 1).zero_pad(2)} P{at}").join("\n")
+    drawn = poster.draw(record_of(lines), Design { width: 61, half_life: 30h })
+    expect run_command("--width 61 --half-life 30h", input: lines)
+      == CommandResult { exit_code: 0, stdout: print.render(drawn, :plain) }
   })
 }
 

@@ -41,3 +41,17 @@ expect minutes(1440 * 1200 + 59) == "1,200 days 59 minutes"
 expect seconds(7170.0) == "2 hours" and seconds(7169.0) == "1 hour 59 minutes"
 expect date(time.date(Moment.epoch())) == "1 Jan 1970"
 expect list(["Ada"]) == "Ada" and list(["Ada", "Ben", "Cy"]) == "Ada, Ben and Cy"
+
+test "a length of time reads back as the same number of minutes" (total: u32) {
+  read = minutes(total).replace(",", "").words().list().chunks(2).list().sum(part => {
+    unit = match part[1].trim_suffix("s") {
+      "day" => 1440
+      "hour" => 60
+      else => 1
+    }
+
+    unit * (part[0].to_int() else panic("a count comes first"))
+  })
+
+  expect read == total
+}

@@ -1,0 +1,43 @@
+// What a poster should say, worked out slowly from the entries and the rules in NOTES.md. It
+// shares no code with the program. Lengths of time are in seconds.
+import ./entries { Entry }
+
+fn moments(found: [Entry]) -> List<Moment> { Set.of(found.map(entry => entry.at)).keys().sorted() }
+
+// What's left of all these entries' heat.
+fn heat(found: [Entry], now: Moment, half_life: Duration) -> F64 {
+  found.sum(entry => 0.5.pow((now - entry.at).float_seconds() / half_life.float_seconds()))
+}
+
+fn time_until_cold(warmth: F64, half_life: Duration) -> F64 {
+  if warmth > 0.25 { half_life.float_seconds() * (warmth.ln() / 2.0.ln() + 2.0) } else { 0.0 }
+}
+
+// How long the furnace is cold between the record's first entry and its last.
+pub fn cold_time(found: [Entry], half_life: Duration, absent: Str = "") -> F64 {
+  times = moments(found)
+  var cold = 0.0
+  for at in 1..times.size {
+    (start, end) = (times[at - 1], times[at])
+    present = found.filter(entry => entry.at <= start and entry.name != absent)
+    warm = time_until_cold(heat(present, start, half_life), half_life)
+    cold += max((end - start).float_seconds() - warm, 0.0)
+  }
+
+  cold
+}
+
+pub data Credit { name: Text, minutes: Int, pushes: Int }
+
+// The places on the bill from the top, with each tie in alphabetical order.
+pub fn places(found: [Entry], half_life: Duration) -> List<List<Credit>> {
+  cold = cold_time(found, half_life)
+  credits = Set.of(found.map(entry => entry.name)).keys().map(name => Credit {
+    name,
+    minutes: ((cold_time(found, half_life, name) - cold) / 60.0).round().to_int() else panic("NaN"),
+    pushes: found.count(entry => entry.name == name),
+  })
+
+  ranked = credits.sorted_by(credit => (-credit.minutes, credit.name.lower_ascii()))
+  ranked.chunks_by(credit => credit.minutes).map(tie => tie.list())
+}

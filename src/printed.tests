@@ -1,0 +1,152 @@
+// Reads the printed poster back, as a person would, and compares what it says with the model.
+import random
+import unicode
+import ./billing { Letters }
+import ./entries { Entry }
+import ./lettering
+import ./model { Credit }
+import ./poster { Design, Width }
+import ./print
+import ./samples { record_with, scattered }
+import ./wording
+
+// The rows inside the frame.
+fn rows_of(found: [Entry], design: Design) -> List<Text> {
+  text = print.render(poster.draw(record_with(found), design), :plain)
+  text.lines().map(line => line.char_list()[3..line.char_count() - 3].map(c => "{c}").join(""))
+}
+
+// Text is compared without its spaces, so that it doesn't matter where a row breaks.
+fn squeezed(text: Str) -> Text { text.words().list().join("") }
+
+fn without(text: Str, unwanted: [Text]) -> Text {
+  var kept: Text = text
+  for piece in unwanted { kept = kept.replace(piece, "") }
+  kept
+}
+
+// Cuts the text at some words that it has to contain.
+fn cut_at(text: Str, words: Str) -> (Text, Text) {
+  expect text.contains(squeezed(words))
+  (before, after) = text.cut_text(squeezed(words))
+  (before, after else "")
+}
+
+// The lettering in which `shown` has these names and nothing else, if there is one.
+fn lettering_of(shown: Str, names: [Text], width: Int) -> Letters? {
+  if shown.is_empty() { return :plain }
+  if without(shown, ["▄", "▀", "█"]) == squeezed(unicode.upper(wording.list(names))) {
+    return :capitals
+  }
+
+  Letters.all.first_where(letters => {
+    drawn = names.filter_map(name => lettering.set(name, letters, :gold, width - 8))
+    drawn.size == names.size
+      and squeezed(drawn.map(lines => print.render(lines, :plain)).join("&")) == shown
+  })
+}
+
+fn top_caption(tie: [Credit]) -> Text {
+  names = wording.list(tie.map(credit => credit.name))
+  (whom, between) = if tie.size == 1 { ("", "") } else { ("any one of", "between them") }
+  "Without {whom} {names}, the furnace would have stood cold "
+    + "▐ {wording.minutes(tie[0].minutes).upper_ascii()} LONGER ▌ "
+    + "with {wording.pushes(tie.sum(credit => credit.pushes))} of air {between}"
+}
+
+fn caption(credit: Credit) -> Text {
+  figure = wording.minutes(credit.minutes)
+  "{figure} more cold without {credit.name} ({wording.pushes(credit.pushes)})"
+}
+
+// Accounts for every character from the title to the picture.
+fn expect_true_bill(found: [Entry], half_life: Duration, width: Width) {
+  places = model.places(found, half_life)
+  rows = rows_of(found, Design { width, half_life })[5..]
+  (title, below) =
+    cut_at(without(squeezed(rows.join("")), ["─"]), "AT AN IMAGINED FURNACE IN ANCIENT AKSUM")
+  crew = places.sum(tie => tie.size)
+  expect below.starts_with(squeezed("{wording.pushes(found.size)} of air by a crew of {crew},"))
+
+  heading = if places[0].size == 1 {
+    "★ TOP OF THE BILL ★"
+  } else {
+    "★ SHARING THE TOP OF THE BILL ★"
+  }
+
+  var rest = cut_at(cut_at(below, heading).1, "★ AT THE BELLOWS ★").0, sizes = List<Int>()
+  for at, tie in places {
+    if at == 1 { rest = rest.trim_prefix(squeezed("★ ABLY SUPPORTED BY ★")) }
+    words = if at == 0 { top_caption(tie) } else { tie.map(credit => caption(credit)).join("") }
+    (shown, after) = cut_at(rest, words)
+    letters = lettering_of(shown, tie.map(credit => credit.name), width)
+      else panic("these aren't the names of {tie}: {shown}")
+    sizes.push(Int(letters))
+    rest = after
+  }
+
+  expect rest == ""
+  expect sizes.reversed().is_sorted() and sizes[1..].all(size => size < sizes[0])
+
+  // The title is in ordinary type, or else in drawn letters that are smaller than the headliner's.
+  expect title == squeezed("WHO KEPT THE FIRE")
+    or (lettering_of(title, ["Who Kept the Fire"], width) is some(drawn) and Int(drawn) < sizes[0])
+
+  // A headliner gets the biggest letters that their name fits.
+  if places[0] is [alone] {
+    fitting = lettering.fits(alone.name, width - 8).map(letters => Int(letters))
+    expect sizes[0] == (fitting.max() else Int(Letters.capitals))
+  }
+}
+
+// At 80 columns, these fit every size of letter from the biggest to none.
+const cast: List<Text> = [
+  "Ada", "ben", "Cy", "Zoë", "Aunt May", "Margaret", "Christopher", "Wolfeschlegelsteinhausen",
+  "ሰላም", "火", "Dee", "Eve", "Fay", "Gus", "Hal", "Ife", "Jo", "Kit", "Lou", "Mo", "Ned", "Oz",
+]
+
+type CrewSize = Int where 1 <= it <= 22
+type Hours = Int where 1 <= it <= 12
+
+fn crew_of(size: CrewSize, seed: Int) -> List<Entry> {
+  var rng = random.new(seed)
+  scattered(rng.sample(cast, size), seed)
+}
+
+test "the printed bill has everyone once, in order, with their own figure and letters" (
+  size: CrewSize,
+  seed: Int,
+  hours: Hours,
+  width: Width,
+) {
+  expect_true_bill(crew_of(size, seed), 1h * hours, width)
+}
+
+test "so does a bill of 120 places" {
+  // Each pushes twice, and the longer they wait between the two, the more cold they avert.
+  found = List.filled_by(120, at => samples.entry("P{at}", 24h * 30 * at))
+    + List.filled_by(120, at => samples.entry("P{at}", 24h * 30 * at + 7m * at))
+  expect model.places(found, 12h).size == 120
+  expect_true_bill(found, 12h, 80)
+}
+
+test "everyone has one lane in the bill's order, and one last appearance, latest first" (
+  size: CrewSize,
+  seed: Int,
+) {
+  found = crew_of(size, seed)
+  names = model.places(found, 5h).flat_map(tie => tie.map(credit => credit.name))
+  rows = rows_of(found, Design { half_life: 5h })
+  axis = (rows.find_where(row => row.contains("embers")) else panic("there's a band")) + 2
+  key = rows.find_where(row => row.contains("each stroke")) else panic("there's a key")
+  labels = rows[axis + 1..key].map(row => squeezed(without(row, ["│", "║"])))
+  expect labels.filter(label => label != "")
+    == names.map(name => squeezed(unicode.truncate(name, 10)))
+
+  lasts = found
+    .filter(entry => not found.any(other => other.name == entry.name and other.at > entry.at))
+    .sorted_by(entry => (-entry.at.seconds(), entry.name.lower_ascii()))
+    .map(entry => squeezed("{wording.date(entry.date)} {entry.name}"))
+  listed = cut_at(cut_at(squeezed(rows.join("")), "LAST APPEARANCES").1, "Every push adds").0
+  expect listed == Set.of(lasts).keys().join("")
+}
