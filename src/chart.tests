@@ -1,4 +1,4 @@
-import ./samples { Turns, record_from, record_of }
+import ./samples { Turns, entries_from, entry, record_from, record_of, record_with }
 
 fn drawn(show: Show, width: Int) -> List<Text> {
   print.render(draw(show, width), :plain).lines().map(line => "{line.trim_end()}")
@@ -40,5 +40,18 @@ test "every push is one stroke in its person's color, unless the key says more" 
       .sum(part => part.text.count("│") + 2 * part.text.count("║"))
     pushes = turns.count(turn => turn.who.name == name)
     expect if is_one_each { strokes == pushes } else { 1 <= strokes <= pushes and turns.size > 12 }
+  }
+}
+
+test "a stroke stands in its own lane, under the time of its push" (turns: Turns) {
+  // With these two, the record is 60 columns of 7 hours.
+  found = [entry("zed", 0h), entry("zed", 420h)] + entries_from(turns)
+  chart = drawn(Show(record_with(found), none, _ => []), 72)
+  for turn in turns {
+    label = "{turn.who.name.pad_start(10)} "
+    lane = chart.first_where(row => row.starts_with(label)) else panic("no lane")
+    for column, mark in lane[label.size..].pad_end(60).char_list() {
+      expect (mark != ' ') == turns.any(other => other.who == turn.who and other.hour / 7 == column)
+    }
   }
 }

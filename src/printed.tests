@@ -150,3 +150,52 @@ test "everyone has one lane in the bill's order, and one last appearance, latest
   listed = cut_at(cut_at(squeezed(rows.join("")), "LAST APPEARANCES").1, "Every push adds").0
   expect listed == Set.of(lasts).keys().join("")
 }
+
+// A character as a terminal shows it. `codes` has its color, and then its background's.
+data Cell { char: Char, codes: List<Int> }
+
+fn cells_of(line: Str) -> List<Cell> {
+  line.split_text("\u{1b}[").list()[1..].flat_map(run => {
+    (style, text) = run.cut('m')
+    codes = style.split_text("8;5;").list()[1..].filter_map(part => part.cut(';').0.to_int())
+    (text else "").char_list().map(char => Cell { char, codes })
+  })
+}
+
+fn text_of(row: [Cell]) -> Text { row.map(cell => "{cell.char}").join("") }
+
+fn column_of(row: [Cell], name: Str) -> Int? {
+  text = text_of(row)
+  text[..try text.find_bytes(" {name} ")].char_count() + 1
+}
+
+test "a person's robe, name and strokes are all one color, which is theirs alone" (
+  size: CrewSize,
+  seed: Int,
+  is_wide: Bool,
+) {
+  found = scattered(List.filled_by(size, at => "N{at.zero_pad(2)}"), seed)
+  design = Design { half_life: 5h, width: if is_wide { 260 } else { 80 } }
+  all = print.render(poster.draw(record_with(found), design), :ansi256).lines()
+  top = all.find_where(line => line.contains("AT THE BELLOWS")) else panic("there's a picture")
+  end = all.find_where(line => line.contains("each stroke")) else panic("there's a key")
+  rows = all[top + 2..end].map(line => cells_of(line)).map(row => row[3..row.size - 3].list())
+  (picture, labels, chart) = (rows[..9], rows[9], rows[10..])
+  crew_codes = List.filled_by(12, at => print.crew_ink(at).code)
+
+  var colors = List<Int>()
+  for position, credit in model.places(found, 5h).flat_map(tie => tie) {
+    lane = chart.first_where(row => column_of(row, credit.name) is not none) else panic("no lane")
+    color = lane[column_of(lane, credit.name) else panic("it was found")].codes[0]
+    expect lane.all(cell => cell.char == ' ' or cell.codes[0] == color)
+    expect if position < 12 { not colors.has(color) } else { color == colors[position - 12] }
+    colors.push(color)
+
+    // The middle of a name is below its worker's robe.
+    expect (column_of(labels, credit.name) is not none) == (is_wide or position < 6)
+    middle = (column_of(labels, credit.name) else continue) + 1
+    expect labels[middle].codes[0] == color
+    worn = picture.flat_map(row => row[middle].codes).filter(code => crew_codes.has(code))
+    expect Set.of(worn).keys() == [color]
+  }
+}
