@@ -40,6 +40,53 @@ test "nor does any name that can be read" (name: Text) {
   expect_whole_frame(plain(record, Design { width: 60 }), 60)
 }
 
+// These change their width, or their neighbors', when they're joined, spaced out or capitalized.
+table Piece    | text: Str {
+  letter       | "a"
+  space        | " "
+  long_word    | "Wolfeschlegelsteinhausen"
+  wide         | "火"
+  grows        | "ßΐﬃ"
+  accent       | "\u{301}"
+  joiner       | "\u{200d}"
+  zero_width   | "\u{200b}"
+  as_emoji     | "\u{fe0f}"
+  as_text      | "\u{fe0e}"
+  keycap       | "1\u{fe0f}\u{20e3}"
+  heart        | "❤"
+  woman        | "👩"
+  skin_tone    | "\u{1f3fd}"
+  half_flag    | "\u{1f1ea}"
+  prepended    | "\u{600}"
+  dot_above    | "\u{d4e}"
+  spacing_mark | "\u{93e}"
+  jamo         | "ᄀ"
+  arabic       | "سلام"
+  soft_hyphen  | "\u{ad}"
+  escape       | "\u{1b}[2J"
+  reverse      | "\u{202e}"
+}
+
+data Run { piece: Piece, is_long: Bool }
+type Narrow = Int where 60 <= it <= 90
+
+test "nor does a name of awkward pieces, at any place on the bill" (
+  runs: List<Run>,
+  width: Narrow,
+  is_tied: Bool,
+) {
+  name = runs.map(run => run.piece.text.repeat(if run.is_long { 29 } else { 1 })).join("")
+
+  // The others push 2, 4, 8, 16 and 32 times, so each of these counts earns a different place.
+  others = List.filled_by(5, at => "2024-0{at + 1}-01 P{at}\n".repeat(2.pow(at + 1))).join("")
+  for pushes in [1, 3, 6, 12, 24, 48] {
+    own = "2024-06-01 {name}\n" + if is_tied { "2024-08-01 x{name}\n" } else { "" }
+    lines = "{others}{own.repeat(pushes)}2024-12-01 P0"
+    record = (record.parse(lines) catch _ { return }) else panic("there are entries")
+    expect_whole_frame(plain(record, Design { width, half_life: 24h }), width)
+  }
+}
+
 // Quiet's three entries, each in a long silence, avert 6 days of cold, and Chatty's 208 avert 5.
 fn rescue_by(name: Str) -> Text {
   chatter = "2024-01-01 Chatty\n".repeat(8) + "2024-12-31 Chatty\n".repeat(200)
