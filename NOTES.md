@@ -20,7 +20,10 @@
 
 ## Other rules
 - The fitted half-life is the shortest round one at which the whole crew keeps the furnace warm four
-  fifths of the time. So one very long silence slows the fade for the whole record.
+  fifths of the time. So one very long silence slows the fade for the whole record. The round ones
+  are 1, 2, 3, 5, 10, 15, 20, 30 and 45 minutes; 1, 2, 3, 4, 6, 8, 12 and 18 hours; 1 to 7, 10, 14,
+  21, 30, 45, 60, 90, 120, 180, 270 and 365 days; and then each is twice the last. A record of one
+  moment gets a day.
 - A date with no time is midnight, and a time with no offset is UTC. Dates are printed as they were
   written, but the chart's axis is in UTC.
 - Lines end with LF or CR LF. A carriage return inside a line is refused, even in a note or a comment.

@@ -41,3 +41,38 @@ pub fn places(found: [Entry], half_life: Duration) -> List<List<Credit>> {
   ranked = credits.sorted_by(credit => (-credit.minutes, credit.name.lower_ascii()))
   ranked.chunks_by(credit => credit.minutes).map(tie => tie.list())
 }
+
+// The heat that the pushes of one moment find.
+fn heat_before(found: [Entry], now: Moment, half_life: Duration) -> F64 {
+  heat(found.filter(entry => entry.at < now), now, half_life)
+}
+
+// The entries of the longest solo, in order. It tries every pair of moments, the earliest first.
+pub fn longest_solo(found: [Entry], half_life: Duration) -> List<Entry>? {
+  var solos = List<List<Entry>>()
+  for start in moments(found) {
+    for end in moments(found) {
+      during = found.filter(entry => start <= entry.at <= end).sorted_by(entry => entry.at)
+      if end <= start or during.any(entry => entry.name != during[0].name) { continue }
+      later = during.filter(entry => entry.at > start)
+      if later.all(entry => heat_before(found, entry.at, half_life) >= 0.25) { solos.push(during) }
+    }
+  }
+
+  solos.max_by(solo => solo[solo.size - 1].at - solo[0].at)
+}
+
+pub data Rescue { at: Moment, names: List<Text>, spare: F64 }
+
+// The narrowest rescue, and any that are too close to it for floating point to tell apart.
+pub fn narrowest_rescues(found: [Entry], half_life: Duration) -> List<Rescue> {
+  rescues = moments(found)
+    .filter(at => heat_before(found, at, half_life) >= 0.25)
+    .map(at => Rescue {
+      at,
+      names: Set.of(found.filter(entry => entry.at == at).map(entry => entry.name)).keys().sorted(),
+      spare: time_until_cold(heat_before(found, at, half_life), half_life),
+    })
+
+  rescues.filter(rescue => rescues.all(other => rescue.spare <= other.spare + 1e-6))
+}

@@ -1,4 +1,5 @@
-import ./samples { Turns, record_from, record_of }
+import ./model
+import ./samples { Turns, entry, record_from, record_of, record_with }
 
 fn fitted(lines: Str) -> Duration { fitted_furnace(record_of(lines)).half_life }
 
@@ -10,4 +11,41 @@ expect fitted("0000-01-01 Ada\n9999-12-31 Ben") == 24h * 365 * 4096
 test "the whole crew keeps a fitted furnace warm four fifths of the time" (turns: Turns) {
   record = record_from(turns)
   expect fitted_furnace(record).cold_time() <= record.span().float_seconds() / 5.0 + 0.001
+}
+
+// Cold for exactly a fifth of the time is warm enough, and a second more isn't.
+expect fitted("2024-03-01 Ada\n2024-03-06 Ben") == 24h * 2
+expect fitted("2024-03-01 Ada\n2024-03-06 00:00:01 Ben") == 24h * 3
+
+// The round half-lives, as NOTES.md lists them.
+fn listed_rounds() -> List<Duration> {
+  [1m, 2m, 3m, 5m, 10m, 15m, 20m, 30m, 45m, 1h, 2h, 3h, 4h, 6h, 8h, 12h, 18h].list()
+    + [1, 2, 3, 4, 5, 6, 7, 10, 14, 21, 30, 45, 60, 90, 120, 180, 270].map(days => 24h * days)
+    + List.filled_by(13, doublings => 24h * 365 * 2.pow(doublings))
+}
+
+test "every round half-life is chosen for some record" {
+  for round in listed_rounds() {
+    found = [entry("Ada", 0s), entry("Ben", round * 5 / 2)]
+    expect fitted_furnace(record_with(found)).half_life == round
+  }
+}
+
+table Pace | step: Duration {
+  chat     | 7s
+  messages | 11m
+  visits   | 5h
+  letters  | 24h * 9
+}
+
+test "no shorter round half-life would do, by a plain model" (turns: Turns, pace: Pace) {
+  found =
+    turns.map(turn => entry(turn.who.name, pace.step * turn.hour)) + [entry("eve", pace.step * 401)]
+  record = record_with(found)
+  chosen = fitted_furnace(record).half_life
+  fifth = record.span().float_seconds() / 5.0
+  expect listed_rounds().has(chosen) and model.cold_time(found, chosen) <= fifth + 0.001
+  for round in listed_rounds() {
+    if round < chosen { expect model.cold_time(found, round) > fifth - 0.001 }
+  }
 }

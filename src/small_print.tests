@@ -1,4 +1,8 @@
-import ./samples { Turns, record_from, record_of }
+import time
+import ./entries { Entry }
+import ./furnace
+import ./model
+import ./samples { Turns, entries_from, entry, record_from, record_of, record_with }
 
 fn words_of(show: Show) -> Text {
   print.render(draw(show, 72), :plain).words().list().join(" ")
@@ -24,4 +28,48 @@ test "everyone's last appearance is their latest entry" (turns: Turns) {
     if turns.any(other => other.who == turn.who and other.hour > turn.hour) { continue }
     expect words.contains(" {turn.hour / 24 + 1} Jan 1970 {turn.who.name} ")
   }
+}
+
+fn expect_true_feats(found: [Entry], half_life: furnace.HalfLife) {
+  words = words_of(Show(record_with(found), half_life, _ => []))
+  expect words.contains("halves in {wording.seconds(half_life.float_seconds())}.")
+  expect words.contains("stood cold for {wording.seconds(model.cold_time(found, half_life))}.")
+
+  if model.longest_solo(found, half_life) is some(alone) {
+    (first, last) = (alone[0], alone[alone.size - 1])
+    length = wording.seconds((last.at - first.at).float_seconds())
+    expect words.contains(
+      "LONGEST SOLO {first.name}, alone for {length}: {alone.size} pushes, "
+        + "{wording.dates(first.date, last.date)}."
+    )
+  } else {
+    expect words.contains("LONGEST SOLO None.")
+  }
+
+  rescues = model.narrowest_rescues(found, half_life).map(narrowest => {
+    spare = if narrowest.spare < 60.0 { "under a minute" } else { wording.seconds(narrowest.spare) }
+    "{wording.list(narrowest.names)}, on {wording.date(time.date(narrowest.at))}, with {spare} to"
+  })
+
+  expect words.contains("NARROWEST RESCUE None.") == rescues.is_empty()
+  expect rescues.is_empty() or rescues.any(text => words.contains("NARROWEST RESCUE {text}"))
+}
+
+type Hours = Int where 1 <= it <= 40
+
+test "the feats and the cold time match a plain model" (turns: Turns, hours: Hours) {
+  expect_true_feats(entries_from(turns), 1h * hours)
+}
+
+// A lone push lasts two days, so these have ties, company, cold spells and rescues with nothing to
+// spare.
+test "and so they do for every record of two people on six given days" {
+  var found = [entry("ada", 0h)].list()
+  for day in [1, 2, 4, 5, 8] {
+    for name in each("", "ada", "ben", "ada ben", "ben ben").words() {
+      found.push(entry(name, 24h * day))
+    }
+  }
+
+  expect_true_feats(found, 24h)
 }
