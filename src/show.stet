@@ -32,7 +32,10 @@ spec fn Tally.is_true_of(self, who: Int, pushes: [Push]) -> Bool {
 // `fits` gives the letterings in which a name can be set.
 pub fn Show.new(take record: Record, half_life: HalfLife?, fits: fn(Str) -> List<Letters>) -> Show {
   claim result.record == old record
-  claim if half_life is some(given) { result.furnace.half_life == given }
+  claim identical(
+    result.furnace,
+    Furnace(result.record, half_life else pace.fitted_furnace(result.record).half_life),
+  )
 
   // Each person is billed with their own figure.
   claim every act in result.bill.acts {
