@@ -30,6 +30,7 @@ const offset_chars = ascii_set("0123456789:")
 pub fn read_line(bytes: [u8]) -> Entry? {
   // A line is skipped for those reasons and no others.
   claim (succeeds and result is none) == is_skipped(bytes)
+  claim if succeeds and result is some(entry) { is_safe(entry.name) }
 
   line = (bytes.utf8() else fail Problem.not_utf8).trim_prefix(byte_order_mark)
   text = unicode.trim(line)
@@ -40,6 +41,11 @@ pub fn read_line(bytes: [u8]) -> Entry? {
   if not is_heading(text) { return parse(line.trim_end()) }
   if find_date(text) is not none { fail Problem.dated_heading }
   none
+}
+
+// The name can't send a command to a terminal, break a line or turn the text around.
+pub spec fn is_safe(name: Str) -> Bool {
+  every c in name.chars { not c.is_unsafe_to_print() }
 }
 
 spec fn is_skipped(bytes: [u8]) -> Bool {

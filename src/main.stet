@@ -40,6 +40,15 @@ fn read_record(file: cli.FileOrDash?) -> Record? {
 }
 
 fn run(options: Options) {
+  // A crew is invented only when there are no entries, and then, and only then, the poster is told.
+  claim before invent.crew(_) { read_record returned none }
+  claim before poster.draw(_, told) { (told.invented_from is not none) == (invent.crew called) }
+
+  // A record that was read is the one that's drawn.
+  claim before poster.draw(drawn, _) {
+    any read_record(_) returned read { read is none or read == drawn }
+  }
+
   var design = Design { width: options.width, half_life: options.half_life }
   crew = read_record(options.file) else {
     seed = options.seed else Random.below(10_000)

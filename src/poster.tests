@@ -19,6 +19,22 @@ test "any record fills the frame exactly, in whatever order it comes" (turns: Tu
   expect poster.contains("IMAGINED FURNACE")
 }
 
+test "a poster says that its crew is invented just when it is, and that its furnace is" (
+  turns: Turns,
+  width: Width,
+  seed: Int?,
+) {
+  poster = plain(record_from(turns), Design { width, invented_from: seed })
+  words = poster.replace("║", " ").replace("●", " ").words().list().join(" ")
+  expect words.contains("invented") == (seed is not none)
+  if seed is some(given) {
+    expect words.contains("this crew is invented (--seed {given}).")
+  }
+
+  expect words.contains("AN IMAGINED FURNACE")
+  expect words.contains("The furnace is imagined. None of this is history.")
+}
+
 test "an awkward name doesn't break the frame" {
   name = each(
     "火".repeat(90),

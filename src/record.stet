@@ -30,6 +30,9 @@ pub fn parse(input: [u8]) -> Record? {
   claim if succeeds { all_can_be_read(lines) }
   claim if succeeds { (result is none) == entries_in(lines).is_empty() }
   claim if succeeds and result is some(record) { record.is_made_from(entries_in(lines)) }
+  claim if succeeds and result is some(record) {
+    every name in record.names { entries.is_safe(name) }
+  }
 
   // Or else the first line that can't be read is named, with its own problem.
   claim if fails BadLine { number, problem } {
@@ -43,6 +46,7 @@ pub fn parse(input: [u8]) -> Record? {
   for line in input.split('\n') {
     invariant number <= lines.size and _rest.remaining() == lines[number..]
     invariant all_can_be_read(lines[..number]) and found == entries_in(lines[..number])
+    invariant every entry in found { entries.is_safe(entry.name) }
 
     number += 1
     read = entries.read_line(line) catch problem { fail BadLine { number, problem } }
