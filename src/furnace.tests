@@ -1,4 +1,6 @@
-import ./samples { Turn, Turns, record_from, record_of }
+import random
+import ./model
+import ./samples { Turn, Turns, entry, record_from, record_of, record_with }
 
 const hour = 3600.0
 const day = 86_400.0
@@ -69,5 +71,28 @@ test "each figure matches a plain model, and none is below nothing" (turns: Turn
     cold_without = model_cold_hours(others, F64(hours), first, last)
     expect (averted - (cold_without - cold) * hour).abs() < 0.001
     expect averted >= 0.0
+  }
+}
+
+// The replay only skips ahead once a missed push has faded to nothing, which takes a long record.
+// This one has bursts, lulls and long silences, and isn't on the hour.
+test "so does each figure of a long record, to the millisecond" (seed: Int, hours: Hours) {
+  var rng = random.new(seed), elapsed = 0s
+  found = List.filled_by(80, _ => {
+    longest_wait = match rng.below(10) {
+      0 => 80.0
+      1..=3 => 0.01
+      else => 3.0
+    }
+
+    elapsed += 1ms * ((rng.float() * longest_wait * F64(hours) * 3.6e6).to_int() else panic("NaN"))
+    entry("P{rng.below(1 + rng.below(6))}", elapsed)
+  })
+
+  record = record_with(found)
+  cold = model.cold_time(found, 1h * hours)
+  for person, averted in Furnace(record, 1h * hours).cold_averted(record.names.size) {
+    cold_without = model.cold_time(found, 1h * hours, absent: record.names[person])
+    expect (averted - (cold_without - cold)).abs() < 0.001 and averted >= 0.0
   }
 }
