@@ -29,6 +29,8 @@
 - Lines end with LF or CR LF. A carriage return inside a line is refused, even in a note or a comment.
 - A heading or a byte-order mark is skipped on any line, so records can be sorted or joined. A line
   that looks like a heading but has a date is refused.
+- A heading's first two cells are, in either order, one of date, when, time, timestamp and day, and
+  one of name, who, person, author, sender and from.
 - Names that differ only in case or spacing are one person, shown by their commonest spelling.
   Accents tell people apart. A repeated line is another push.
 - Big letters cover A to Z and digits. They drop accents and symbols, and the caption has the name

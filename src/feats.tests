@@ -43,6 +43,12 @@ test "the narrowest rescue finds the least heat that's still warm" {
   expect rescue("1:A 3:B") == "B on 3 by 0.0h"
 }
 
+// The silence is so long that nothing is left of the first two pushes.
+test "of two equal rescues, the earlier is named" {
+  record = record_of("2024-01-01 A\n2024-01-02 B\n2030-01-01 A\n2030-01-02 C")
+  expect narrowest_rescue(record, Furnace(record, 24h))?.push == record.pushes[1]
+}
+
 test "relighting a cold furnace is no rescue, even for whoever pushes second" {
   expect rescue(each("1:A", "1:A 1:B", "1:A 9:B 9:C")) == "none"
 }

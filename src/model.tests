@@ -13,6 +13,11 @@ fn time_until_cold(warmth: F64, half_life: Duration) -> F64 {
   if warmth > 0.25 { half_life.float_seconds() * (warmth.ln() / 2.0.ln() + 2.0) } else { 0.0 }
 }
 
+// How long the fire could last unaided, just after any pushes at this moment.
+pub fn in_hand(found: [Entry], now: Moment, half_life: Duration) -> F64 {
+  time_until_cold(heat(found.filter(entry => entry.at <= now), now, half_life), half_life)
+}
+
 // How long the furnace is cold between the record's first entry and its last.
 pub fn cold_time(found: [Entry], half_life: Duration, absent: Str = "") -> F64 {
   times = moments(found)

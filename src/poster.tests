@@ -133,6 +133,15 @@ test "if the headliner's name can't be drawn, no other words are" {
   expect find_drawn(poster, each("Chatty", "Who Kept the Fire"), each(:small, :medium)) is none
 }
 
+test "dates are printed as they were written, and not in UTC" {
+  lines = "2024-03-01 01:00+03:00 Ada\n2024-03-03 01:00+03:00 Ada\n2024-03-04 23:00-05:00 Ben"
+  poster = plain(record_of(lines), Design { width: 120, half_life: 24h })
+  expect poster.contains("by a crew of 2, 1 Mar 2024 to 4 Mar 2024")
+  expect poster.contains("Ada, alone for 2 days: 2 pushes, 1 Mar 2024 to 3 Mar 2024.")
+  expect poster.contains("Ada, on 3 Mar 2024, with under a minute to spare.")
+  expect poster.contains(" 4 Mar 2024  Ben ") and poster.contains(" 3 Mar 2024  Ada ")
+}
+
 test "a tie shares the top of the bill" {
   poster =
     plain(record_of("2024-01-01 Ben\n2024-01-01 Ada\n2024-02-01 Cy"), Design { half_life: 24h })

@@ -130,6 +130,13 @@ test "so does a bill of 120 places" {
   expect_true_bill(found, 12h, 80)
 }
 
+// Generated widths seldom land where a name only just fits its letters.
+test "each name headlines in the biggest letters on the poster, at every narrow width" {
+  name = each("Ada", "Margaret", "Christopher", "Mary Wollstonecraft", "ሰላም")
+  found = [samples.entry(name, 0h), samples.entry("Bo", 100h), samples.entry("Al", 101h)]
+  expect_true_bill(found, 1h, each(60..=84))
+}
+
 test "everyone has one lane in the bill's order, and one last appearance, latest first" (
   size: CrewSize,
   seed: Int,
