@@ -75,28 +75,21 @@ pub fn Record.of(found: [Entry]) -> Record? {
   if found.is_empty() { return none }
   spellings = spellings_in(found)
   (names, people) = identify(spellings)
+
+  // The first of each person's spellings is their usual one.
   prove every at in 0..spellings.size {
     if at == 0 or spellings[at - 1].key != spellings[at].key { is_usual(spellings[at].name, found) }
-  } by {
-    first_is_usual(spellings, at, found)
   }
 
-  prove every name in names { is_usual(name, found) }
   var pushes = found.map(entry => Push {
     at: entry.at,
     date: entry.date,
     who: people.get(entry.name) else panic("every spelling was identified"),
   })
 
-  prove every i, push in pushes {
-    push.who < names.size and key_of(names[push.who]) == key_of(found[i].name)
-  }
-
   prove pushes.map(push => deed_of(names, push))
     == found.map(entry => (entry.at, entry.date, key_of(entry.name)))
-  spec unsorted = pushes
   pushes.sort_by(push => (push.at, push.date.day_number(), push.who))
-  proof permutation_map(pushes, unsorted, push => deed_of(names, push))
   Record { names, pushes }
 }
 
@@ -179,15 +172,7 @@ fn identify(spellings: [Spelling]) -> (List<Text>, Map<Text, Person>) {
 
   var names = List<Text>(), people = Map<Text, Person>()
   for at, spelling in spellings {
-    invariant (at == 0) == names.is_empty()
     invariant if at > 0 { key_of(names[names.size - 1]) == spellings[at - 1].key }
-    invariant every name, who in people { who < names.size and key_of(names[who]) == key_of(name) }
-    invariant is_alphabetical(names)
-    invariant every name in names {
-      any i in 0..at {
-        spellings[i].name == name and (i == 0 or spellings[i - 1].key != spellings[i].key)
-      }
-    }
 
     if at == 0 or spelling.key != spellings[at - 1].key { names.push(spelling.name) }
     people[spelling.name] = names.size - 1

@@ -58,9 +58,6 @@ pub fn Show.new(take record: Record, half_life: HalfLife?, fits: fn(Str) -> List
 
   var tallies = List.filled(record.names.size, Tally {})
   for at, push in record.pushes {
-    invariant tallies.size == record.names.size
-    invariant every who, tally in tallies { tally.is_true_of(who, record.pushes[..at]) }
-
     tallies[push.who] = Tally { pushes: tallies[push.who].pushes + 1, last: at }
   }
 

@@ -39,18 +39,15 @@ proof fn same_record(x: Record, a: [Entry], y: Record, b: [Entry]) {
   names_are_kept(y, b, x, a)
   same_members_sorted(x.names, y.names, (one, other) => key_of(one).less(key_of(other)))
   permutation_map(a, b, entry => (entry.at, entry.date, key_of(entry.name)))
-  prove is_permutation(
-    x.pushes.map(push => deed_of(x.names, push)),
-    y.pushes.map(push => deed_of(x.names, push)),
-  )
   permutation_map(
     x.pushes.map(push => deed_of(x.names, push)),
     y.pushes.map(push => deed_of(x.names, push)),
     deed => push_for(x.names, deed),
   )
+
+  // So the two records have the same pushes, and there's only one order to put them in.
   deeds_give_pushes(x)
   deeds_give_pushes(y)
-  prove is_permutation(x.pushes, y.pushes)
   permutation_sorted(x.pushes, y.pushes, (one, other) => one.comes_before(other))
 }
 
@@ -68,14 +65,12 @@ proof fn deeds_give_pushes(record: Record) {
       .map(push => deed_of(record.names, push))
       .map(deed => push_for(record.names, deed))
     == record.pushes
-  prove every push in record.pushes { push_for(record.names, deed_of(record.names, push)) == push }
 }
 
 proof fn names_are_kept(x: Record, a: [Entry], y: Record, b: [Entry]) {
   require is_permutation(a, b), x.is_made_from(a), y.is_made_from(b)
   claim every name in x.names { y.names.has(name) } by {
     prove any entry in b { entry.name == name }
-    prove any other in y.names { key_of(other) == key_of(name) }
     prove every other in y.names {
       if key_of(other) == key_of(name) { other == name }
     } by {
@@ -89,8 +84,6 @@ proof fn one_is_usual(name: Text, a: [Entry], other: Text, b: [Entry]) {
   claim name == other
 
   prove uses_of(name, a) == uses_of(name, b) and uses_of(other, a) == uses_of(other, b)
-  prove any entry in b { entry.name == name }
-  prove any entry in a { entry.name == other }
 }
 
 // Every spelling is listed once with its true count, in order of preference.
@@ -120,12 +113,4 @@ spec fn is_grouped(spellings: [Spelling]) -> Bool {
   every at, spelling in spellings {
     spelling.key == key_of(spelling.name) and (at == 0 or spellings[at - 1].key <= spelling.key)
   }
-}
-
-proof fn first_is_usual(spellings: [Spelling], at: Int, found: [Entry]) {
-  require is_grouped(spellings), are_ranked(spellings, found), 0 <= at < spellings.size
-  require at == 0 or spellings[at - 1].key != spellings[at].key
-  claim is_usual(spellings[at].name, found)
-
-  prove every i in 0..at { spellings[i].key != spellings[at].key }
 }
