@@ -38,14 +38,30 @@ entry and its last, with their entries gone and nothing else changed. It's given
 minute, and equal figures share a place on the bill.
 
 ## What's proved, and what's tested
-**Proved,** for any figures: the bill has everyone once, with their figure unchanged. Nobody with a
-smaller figure is placed higher or given a bigger size of letter, a tie shares its size, and only
-the highest figure gets the bill's biggest size. Also, a record has as many pushes as the entries
-that were read.
+**Proved,** for every run that doesn't crash:
 
-**Only tested:** the figures themselves, which use floating point, and agree with a separate plain
-model to a millisecond on generated records. So are reading the lines, the small print's feats, and
-all of the drawing, including that the letters come out in the size that the bill gives.
+| What's proved | Where the proof stops |
+|-|-|
+| A line is skipped only if it's blank, a comment, or a heading with no date. Every other line becomes one push, or else the first line that can't be read is named. | Recognizing a heading, finding a line's date, time and name, and accepting every good line are only tested. |
+| Each push has the moment and date that were read, and goes to the person whose name was read. Each person is listed once, by their commonest spelling. | Which spellings are one person is up to Stet's Unicode library. |
+| The same lines in any order give the same record, or are refused in every order. | The poster is drawn from that record and the options alone. |
+| The bill has everyone in the record once, with the figure that was worked out for them and their true count of pushes. Nobody with a smaller figure is placed higher or given a bigger size of letter, a tie shares its place and size, and only the highest figure gets the bill's biggest size. | Working out the figures, and printing the bill, are only tested. |
+| A fitted half-life is the shortest round one at which the furnace counts as warm enough, unless the record is of one moment. | The cold time, the four-fifths test and the list of round half-lives are only tested. |
+| The longest solo is a true solo, and the narrowest rescue found the least warmth and names all who pushed then. Of equals, each is the earliest. | The warmth that each moment found is only tested, and so is the wording. The rescue's proof supposes that no warmth is NaN. |
+| No name that's read has a control character, or a mark that turns text around. | That no name breaks the frame is only tested. |
+| A crew is invented only if the input has no entries, or is a terminal that wasn't named. The poster is told that its crew is invented just when it is. | Printing the notice, and calling the furnace imagined, are only tested. |
+
+**Checked on every run:** no figure is below nothing, and no row is wider than the frame. The
+program would stop rather than print either.
+
+**Only tested,** mostly on generated records:
+- Lines in each form above, with several spellings, offsets and notes, are read as they were meant.
+- The figures use floating point, and agree with separate plain models to a millisecond. The fitted
+  half-life, the feats and the heat band's peaks are compared with a model too.
+- The printed poster is read back, for crews of up to 22 and one of 120. Its bill has everyone once,
+  in the model's order, beside their own figure, and the headliner's letters are the biggest. For the
+  smaller crews, everyone also has one lane, one last appearance, and one color for their robe, name
+  and strokes.
 
 A million entries by twenty people take about a second. The time grows with the crew: a hundred
 thousand entries by sixty thousand people, with a very slow fade, took 18 seconds.
