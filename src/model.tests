@@ -52,15 +52,16 @@ fn heat_before(found: [Entry], now: Moment, half_life: Duration) -> F64 {
   heat(found.filter(entry => entry.at < now), now, half_life)
 }
 
-// The entries of the longest solo, in order. It tries every pair of moments, the earliest first.
+// The entries of the longest solo, in order. It lists every solo, the earliest first.
 pub fn longest_solo(found: [Entry], half_life: Duration) -> List<Entry>? {
+  times = moments(found)
+  relit = times.filter(at => heat_before(found, at, half_life) < 0.25)
   var solos = List<List<Entry>>()
-  for start in moments(found) {
-    for end in moments(found) {
-      during = found.filter(entry => start <= entry.at <= end).sorted_by(entry => entry.at)
-      if end <= start or during.any(entry => entry.name != during[0].name) { continue }
-      later = during.filter(entry => entry.at > start)
-      if later.all(entry => heat_before(found, entry.at, half_life) >= 0.25) { solos.push(during) }
+  for start in times {
+    for end in times.filter(at => at > start) {
+      during = found.filter(entry => start <= entry.at <= end)
+      if relit.has(end) or during.any(entry => entry.name != during[0].name) { break }
+      solos.push(during.sorted_by(entry => entry.at))
     }
   }
 
