@@ -74,3 +74,18 @@ test "whatever surrounds a date, a name that's accepted is safe to print" (
   entry = parse("{before} 2024-03-01{if clock { " 10:00" } else { "" }}{after}") catch _ { return }
   expect not entry.name.is_empty() and not entry.name.chars.any(c => c.is_unsafe_to_print())
 }
+
+test "a zone, a pm or a second time isn't taken for a name" {
+  expect parse(
+    each(
+      "2024-03-01 10:00 GMT Ben",
+      "2024-03-01,10:00,+03:00,Ben",
+      "2024-03-01,2:30,pm,Ben",
+      "2024-03-01 10:00:00,123 Ben",
+      "2024-03-01 15:00-17:00 Ben",
+      "2024-03-01 10:00 +20 100 123 4567: hi",
+      "2024-03-01 10:00+0:3 Ben",
+    )
+  ) fails :bad_time
+  expect parse(each("2024-03-01 2pm Ben", "2024-03-01 Ada2024-03-09 Ben")) fails _
+}
