@@ -1,3 +1,5 @@
+import ./written { Loose, Note, Spelling, Stamp }
+
 fn read(line: Str) -> Text {
   entry = parse(line)
   "{time.format_ms(entry.at)} {entry.name}"
@@ -89,3 +91,41 @@ test "a zone, a pm or a second time isn't taken for a name" {
   ) fails :bad_time
   expect parse(each("2024-03-01 2pm Ben", "2024-03-01 Ada2024-03-09 Ben")) fails _
 }
+
+// A line in a form that isn't offered may be refused, but mustn't be misread.
+fn expect_no_guess(line: Str, spelling: Spelling, minutes: Int) {
+  entry = parse(line) catch _ { return }
+  expect entry.name == spelling.shown and entry.at == entry.date.start_of_day() + 1m * minutes
+}
+
+test "however a time is written, the line is read as it was meant or is refused" (
+  spelling: Spelling,
+  note: Note,
+) {
+  name = spelling.typed
+  for gap in [" ", ",", "\t", " - "] {
+    for stamp in Stamp.all {
+      expect_no_guess("{stamp.typed}{gap}{name}{note.typed}", spelling, 870)
+      expect_no_guess("{name}{gap}{stamp.typed}{note.typed}", spelling, 870)
+    }
+
+    for loose in Loose.all {
+      expect_no_guess("{loose.typed}{gap}{name}{note.typed}", spelling, loose.minutes)
+    }
+  }
+}
+
+test "a name that only resembles a time is read, and in quotation marks so is any" {
+  when = each("2024-03-01,", "2024-03-01 9:30,", "2024-03-01 09:30:00,", "2024-03-01 9:30 +0300 ")
+  name = each("Cat", "West", "MATT", "Amy", "2Pac", "123", "+44 7700 900123", "R2-D2", "AC/DC")
+  expect parse("{when}{name}{each("", ",beans")}").name == name
+  for odd in ["PM", "EST", "+03:00", "John 3:16", "2pm"] {
+    expect parse("{when}\"{odd}\",beans").name == odd
+  }
+}
+
+// A last cell has to be the name, and nobody writes pm after an offset.
+expect parse("2024-03-01{each(" 9:30,", " ", " 09:30:00 +0300 ")}PM").name == "PM"
+expect parse("Ben,2024-03-01,9:30,am on my way").name == "Ben"
+expect read("2024-03-01 {each("23:30+14:00", "09:30Z")} Ben") == "2024-03-01T09:30:00.000Z Ben"
+expect read("2024-02-29 21:30-12:00: Ben") == "2024-03-01T09:30:00.000Z Ben"
