@@ -26,6 +26,9 @@
   moment gets a day.
 - A date with no time is midnight, and a time with no offset is UTC. Dates are printed as they were
   written, but the chart's axis is in UTC.
+- An offset is from -12:00 to +14:00. A time with am or pm, a zone's name other than UTC, or an offset
+  that's set apart from it is refused, and so is a name with a date or a time in it. A name that only
+  looks like one of these, such as EST, needs quotation marks.
 - Lines end with LF or CR LF. A carriage return inside a line is refused, even in a note or a comment.
 - A heading or a byte-order mark is skipped on any line, so records can be sorted or joined. A line
   that looks like a heading but has a date is refused.

@@ -1,6 +1,7 @@
 // Reads one line of a record: who did something, and when.
 import time
 import unicode
+import ./time_words
 
 // `date` is the date as it was written, which needn't be the date of `at` in UTC.
 pub data Entry { at: Moment, date: time.Date, name: Text }
@@ -12,6 +13,7 @@ pub table Problem | message: LogLine {
   dated_heading   | "this could be a heading or an entry; to skip it, begin it with #"
   bad_date        | "there's no such date"
   bad_time        | "expected a 24-hour time such as 14:30, 14:30:05 or 14:30:05+03:00"
+  unclear_time    | "write the time like 14:30+03:00, just after the date; if a name only looks like part of a time, put it in quotation marks"
   no_name         | "there's a date but no name"
   unclosed_quote  | "the name's quotation mark is never closed"
   unsafe_name     | "the name has a control character in it"
@@ -22,6 +24,8 @@ const date_shape = "0000-00-00"
 const padding = ascii_set(" \t,\"")
 const spaces_and_quotes = ascii_set(" \"")
 const separators = ascii_set("\t,")
+const spaces_and_separators = ascii_set(" \t,")
+const digits = ascii_set("0123456789")
 const time_chars = ascii_set("0123456789:.")
 const offset_chars = ascii_set("0123456789:")
 
@@ -60,10 +64,9 @@ fn parse(line: Str) -> Entry {
   start = find_date(line) else fail Problem.no_date
   end = start + date_shape.size
   date = time.Date.parse(line[start..end]) else fail Problem.bad_date
-  (since_midnight, rest) = read_time(line[end..])
-
   before = line[..start]
   is_date_first = before.trim_chars(spaces_and_quotes).is_empty()
+  (since_midnight, rest) = read_time(line[end..], is_date_first)
   name = read_name(before_note(if is_date_first { next_field(rest) } else { before }))
   Entry { at: date.start_of_day() + since_midnight, date, name }
 }
@@ -111,8 +114,13 @@ fn has_shape(text: [u8], shape: Str) -> Bool {
   true
 }
 
+fn is_shaped(text: Str, shapes: [Text]) -> Bool {
+  shapes.any(shape => text.size == shape.size and has_shape(text, shape))
+}
+
 // Reads the time that may follow a date. Returns how long after midnight UTC it is, and the rest.
-fn read_time(text: Str) -> (Duration, Str) {
+// A time with no offset counts as UTC.
+fn read_time(text: Str, is_name_next: Bool) -> (Duration, Str) {
   clock = text.strip_prefix("T") else text[text.skip(0, padding)..]
   if not (has_shape(clock, "0:") or has_shape(clock, "00:")) {
     if not is_word_end(text) { fail Problem.bad_date }
@@ -122,8 +130,16 @@ fn read_time(text: Str) -> (Duration, Str) {
   end = clock.skip(0, time_chars)
   of_day = parse_clock(clock[..end].trim_suffix(":")) else fail Problem.bad_time
   (offset, rest) = read_offset(clock[end..])
-  if not is_word_end(rest) or begins_with_am_or_pm(rest) { fail Problem.bad_time }
-  (of_day - offset, rest)
+  if not is_word_end(rest) { fail Problem.bad_time }
+
+  // Otherwise "2:30 pm Ada" would be somebody called "pm Ada", twelve hours early.
+  has_fraction = clock[..end].count(":") == 2 and begins_with_comma_fraction(rest)
+  if has_fraction
+      or (word_after(rest, is_name_next) is some(word) and is_more_time(word, offset is not none)) {
+    fail Problem.unclear_time
+  }
+
+  (of_day - (offset else 0s), rest)
 }
 
 fn parse_clock(text: Str) -> Duration? {
@@ -133,26 +149,73 @@ fn parse_clock(text: Str) -> Duration? {
   moment - Moment.epoch()
 }
 
-// Reads Z, UTC, +03:00, +0300 or +03. A time with none of them counts as UTC.
-fn read_offset(text: Str) -> (Duration, Str) {
+// Reads Z, UTC, +03:00, +0300 or +03, if the text begins with one.
+fn read_offset(text: Str) -> (Duration?, Str) {
   if text.strip_prefix("Z") is some(rest) { return (0s, rest) }
   if text.strip_prefix(" UTC") is some(rest) and is_word_end(rest) { return (0s, rest) }
   signed = text.trim_prefix(" ")
-  if not (has_shape(signed, "+0") or has_shape(signed, "-0")) { return (0s, text) }
+  if not (has_shape(signed, "+0") or has_shape(signed, "-0")) { return (none, text) }
 
   end = signed.skip(1, offset_chars)
-  digits = signed[1..end].replace(":", "")
-  if digits.size is not 2 | 4 { fail Problem.bad_time }
-  size = parse_clock("{digits[..2]}:{digits[2..].pad_end(2, '0')}") else fail Problem.bad_time
-  (if signed.starts_with("-") { -size } else { size }, signed[end..])
+  offset = parse_offset(signed[..end].trim_suffix(":")) else fail Problem.bad_time
+  (offset, signed[end..])
+}
+
+// Only what clocks somewhere are set to is an offset, and not the end of "15:00-17:00".
+fn parse_offset(text: Str) -> Duration? {
+  unsigned = try (text.strip_prefix("+") else text.strip_prefix("-"))
+  if not is_shaped(unsigned, ["00", "0000", "00:00"]) { return none }
+  size = try parse_clock("{unsigned[..2]}:{unsigned[2..].trim_prefix(":").pad_end(2, '0')}")
+  offset = if text.starts_with("-") { -size } else { size }
+  if -12h <= offset <= 14h { offset } else { none }
 }
 
 fn is_word_end(rest: Str) -> Bool { rest.is_empty() or padding.has(rest[0]) or rest[0] == ':' }
 
-// Otherwise "2:30 pm Ada" would be somebody called "pm Ada", twelve hours early.
-fn begins_with_am_or_pm(text: Str) -> Bool {
-  (word, _) = text.trim_start().cut_in(padding)
-  word.trim_suffix(":").lower_ascii() is "am" | "pm" | "a.m." | "p.m."
+// Some logs write "14:30:05,123 Ada".
+fn begins_with_comma_fraction(rest: Str) -> Bool {
+  has_shape(rest, ",000") and rest.get(rest.skip(1, digits)) is ' ' | '\t' | '+' | '-' | 'Z'
+}
+
+// The word after a time, unless it's plainly a name or the start of a note.
+fn word_after(rest: Str, is_name_next: Bool) -> Str? {
+  // A quoted word is a name, unless the time is quoted too, as every cell is in some CSV.
+  start = rest.skip(0, if rest.starts_with("\"") { padding } else { spaces_and_separators })
+  end = start + (rest[start..].find_in(padding) else rest.size - start)
+  word = rest[start..end]
+  if rest[..start].find_in(separators) is not none {
+    is_the_name = is_name_next and rest[end..].trim_chars(padding).is_empty()
+    is_a_note = not is_name_next and not word.ends_with(":") and rest.get(end) is ' '
+    if is_the_name or is_a_note { return none }
+  }
+
+  word.trim_suffix(":")
+}
+
+// After an offset, a word such as PM can only be somebody's initials.
+fn is_more_time(word: Str, has_offset: Bool) -> Bool {
+  time_words.is_zone(word)
+    or parse_offset(word) is not none
+    or (not has_offset and (time_words.is_am_or_pm(word) or word is "Z" | "ET" | "PT"))
+}
+
+// Whether the text has a date in it, or a time such as 14:30, 14.30, 14h30, 2pm or 2 pm.
+fn mentions_a_time(text: Str) -> Bool {
+  if any at in 0..text.size { has_shape(text.bytes[at..], date_shape) } { return true }
+  words = text.words().list()
+  for at, word in words {
+    if not word[0].is_digit() { continue }
+    end = word.skip(0, time_chars)
+    half = if end < word.size { word[end..] } else { words.get(at + 1) else "" }
+    if time_words.is_am_or_pm(half)
+        or has_shape(word, "0:00")
+        or has_shape(word, "00:00")
+        or is_shaped(word, ["0.00", "00.00", "00.00.00", "0h00", "00h00"]) {
+      return true
+    }
+  }
+
+  false
 }
 
 // Steps over the end of the date's field and one separator, so that an empty name isn't mistaken
@@ -175,7 +238,9 @@ fn read_name(text: Str) -> Text {
   raw: Text = if field.strip_prefix("\"") is some(quoted) {
     unquote(quoted)
   } else {
-    field[..field.find_in(separators) else field.size].trim().trim_suffix(":").trim_suffix(" -")
+    bare = field.cut_in(separators).0.trim().trim_suffix(":").trim_suffix(" -")
+    if mentions_a_time(bare) { fail Problem.unclear_time }
+    bare
   }
 
   name = tidy(raw) else fail Problem.unsafe_name

@@ -45,9 +45,8 @@ expect parse("2024-03-01 10:00 Amy").name == "Amy"
 test "a line that would have to be guessed at is refused" {
   expect parse(each("Ada", "01/03/2024 Ada", "12024-03-01 Ada")) fails :no_date
   expect parse(each("2023-02-29 Ada", "2024-03-011 Ada")) fails :bad_date
-  expect parse(
-    "2024-03-01 {each("25:00", "2:30 PM", "2:30pm", "2:30 pm:", "10:00+3", "1:2")} Ada"
-  ) fails :bad_time
+  expect parse("2024-03-01 {each("25:00", "2:30pm", "10:00+3", "1:2")} Ada") fails :bad_time
+  expect parse("2024-03-01 2:30 {each("PM", "pm:")} Ada") fails :unclear_time
   expect parse("2024-03-01{each("", " 10:00", ",,beans", "\t\tbeans", " \u{200b}")}") fails :no_name
   expect parse("{each(",", "\t", `"",`)}2024-03-01,beans") fails :no_name
   expect parse(`2024-03-01,"Ada`) fails :unclosed_quote
@@ -78,18 +77,11 @@ test "whatever surrounds a date, a name that's accepted is safe to print" (
 }
 
 test "a zone, a pm or a second time isn't taken for a name" {
-  expect parse(
-    each(
-      "2024-03-01 10:00 GMT Ben",
-      "2024-03-01,10:00,+03:00,Ben",
-      "2024-03-01,2:30,pm,Ben",
-      "2024-03-01 10:00:00,123 Ben",
-      "2024-03-01 15:00-17:00 Ben",
-      "2024-03-01 10:00 +20 100 123 4567: hi",
-      "2024-03-01 10:00+0:3 Ben",
-    )
-  ) fails :bad_time
-  expect parse(each("2024-03-01 2pm Ben", "2024-03-01 Ada2024-03-09 Ben")) fails _
+  unclear =
+    each(" 10:00 GMT ", ",10:00,+03:00,", ",2:30,pm,", " 10:00:00,123 ", " 2pm ", " Ada2024-03-09 ")
+  expect parse("2024-03-01{unclear}Ben") fails :unclear_time
+  no_offset = each("15:00-17:00", "10:00-12:01", "10:00+14:01", "10:00+0:3", "10:00 +20 100 123")
+  expect parse("2024-03-01 {no_offset} Ben") fails :bad_time
 }
 
 // A line in a form that isn't offered may be refused, but mustn't be misread.
@@ -105,6 +97,8 @@ test "however a time is written, the line is read as it was meant or is refused"
   name = spelling.typed
   for gap in [" ", ",", "\t", " - "] {
     for stamp in Stamp.all {
+      // "14:30:00,000,Ada" is in an offered form: it's somebody called 000, with a note.
+      if stamp is :comma_ms and gap == "," { continue }
       expect_no_guess("{stamp.typed}{gap}{name}{note.typed}", spelling, 870)
       expect_no_guess("{name}{gap}{stamp.typed}{note.typed}", spelling, 870)
     }

@@ -62,7 +62,7 @@ table Mistake | typed: Str                  | problem: entries.Problem {
   one_word    | "date"                      | :no_date
   half_a_head | "Ada,date"                  | :no_date
   leap_day    | "2023-02-29 Ada"            | :bad_date
-  afternoon   | "2024-03-01 2:30 pm Ada"    | :bad_time
+  afternoon   | "2024-03-01 2:30 pm Ada"    | :unclear_time
   far_offset  | "2024-03-01 2:30+25:00 Ada" | :bad_time
   nameless    | "2024-03-01,,beans"         | :no_name
   open_quote  | `2024-03-01,"Ada`           | :unclosed_quote
