@@ -123,3 +123,12 @@ expect parse("2024-03-01{each(" 9:30,", " ", " 09:30:00 +0300 ")}PM").name == "P
 expect parse("Ben,2024-03-01,9:30,am on my way").name == "Ben"
 expect read("2024-03-01 {each("23:30+14:00", "09:30Z")} Ben") == "2024-03-01T09:30:00.000Z Ben"
 expect read("2024-02-29 21:30-12:00: Ben") == "2024-03-01T09:30:00.000Z Ben"
+
+test "words that are neither the name nor a note aren't dropped" {
+  expect parse(each("- 2024-03-01 Ben", "Ben 2024-03-01 2pm", `2024-03-01 "Big" Tom`)) fails _
+}
+
+expect parse(`Ben "2024-03-01"`).name == "Ben"
+
+expect read("Ben 2024-03-01 9:30: {each("+10 points", "am here")}")
+  == "2024-03-01T09:30:00.000Z Ben"
