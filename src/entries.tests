@@ -105,6 +105,7 @@ test "however a time is written, the line is read as it was meant or is refused"
 
     for loose in Loose.all {
       expect_no_guess("{loose.typed}{gap}{name}{note.typed}", spelling, loose.minutes)
+      expect_no_guess("{name}{gap}{loose.typed}{note.typed}", spelling, loose.minutes)
     }
   }
 }
@@ -132,3 +133,27 @@ expect parse(`Ben "2024-03-01"`).name == "Ben"
 
 expect read("Ben 2024-03-01 9:30: {each("+10 points", "am here")}")
   == "2024-03-01T09:30:00.000Z Ben"
+
+table Word | typed: Str {
+  name     | "Ada"
+  quoted   | `"Big"`
+  weekday  | "Fri"
+  bullet   | "*"
+}
+
+test "on a line with no note, every word is in the name or the line is refused" (
+  before: List<Word>,
+  after: List<Word>,
+) {
+  when = each("2024-03-01", "2024-03-01 9:30", `"2024-03-01T09:30Z"`)
+  (left, right) = (before.map(word => "{word.typed}"), after.map(word => "{word.typed}"))
+  entry = parse((left + ["{when}"] + right).join(" ")) catch _ { return }
+  expect entry.name == (left + right).join(" ")
+    or (left + right == [`"Big"`] and entry.name == "Big")
+}
+
+test "a note after a colon changes nothing, whatever it says" (text: Text) {
+  line = each("Ada 2024-03-01", "Ada 2024-03-01 9:30", "Ada 2024-03-01 9:30+03", `2024-03-01 "Ada"`)
+  note = each("+10", "10:00", "pm", "EST", `"`, "2030-05-05", "")
+  expect parse("{line}: {note} {text}") == parse(line)
+}
