@@ -29,6 +29,8 @@
 - An offset is from -12:00 to +14:00. A time with am or pm, a zone's name other than UTC, or an offset
   that's set apart from it is refused, and so is a name with a date or a time in it. A name that only
   looks like one of these, such as EST, needs quotation marks.
+- Only a note may follow a quoted name, or a date that comes after its name. So "Fri 2024-03-01 Ada"
+  is refused. So is a line that begins with a list's bullet.
 - Lines end with LF or CR LF. A carriage return inside a line is refused, even in a note or a comment.
 - A heading or a byte-order mark is skipped on any line, so records can be sorted or joined. A line
   that looks like a heading but has a date is refused.

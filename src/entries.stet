@@ -16,6 +16,7 @@ pub table Problem | message: LogLine {
   unclear_time    | "write the time like 14:30+03:00, just after the date; if a name only looks like part of a time, put it in quotation marks"
   no_name         | "there's a date but no name"
   unclosed_quote  | "the name's quotation mark is never closed"
+  stray_words     | "expected only a date and a name; a note needs a comma, a tab or a colon before it"
   unsafe_name     | "the name has a control character in it"
 }
 
@@ -59,16 +60,39 @@ spec fn is_skipped(bytes: [u8]) -> Bool {
     and (text.is_empty() or text[0] == '#' or (is_heading(text) and find_date(text) is none))
 }
 
-// The date may come before the name or after it. Anything after both is a note, and is ignored.
+// The date may come before the name or after it. A note may follow both, and is ignored.
 fn parse(line: Str) -> Entry {
   start = find_date(line) else fail Problem.no_date
   end = start + date_shape.size
   date = time.Date.parse(line[start..end]) else fail Problem.bad_date
-  before = line[..start]
-  is_date_first = before.trim_chars(spaces_and_quotes).is_empty()
-  (since_midnight, rest) = read_time(line[end..], is_date_first)
-  name = read_name(before_note(if is_date_first { next_field(rest) } else { before }))
+  (before, after) = (line[..start], line[end..])
+  (since_midnight, name) = if before.trim_chars(spaces_and_quotes).is_empty() {
+    read_date_first(after)
+  } else {
+    read_name_first(before, after)
+  }
+
   Entry { at: date.start_of_day() + since_midnight, date, name }
+}
+
+fn read_date_first(after: Str) -> (Duration, Text) {
+  (since_midnight, rest) = read_time(after, is_name_next: true)
+  (since_midnight, read_name(before_note(next_field(rest))))
+}
+
+// In "Fri 2024-03-01 Ada" or "- 2024-03-01: Ada", what comes first isn't the name.
+fn read_name_first(before: Str, after: Str) -> (Duration, Text) {
+  (since_midnight, rest) = read_time(after.cut_text(": ").0, is_name_next: false)
+  if not is_field_end(rest.trim_prefix("\"")) or before.trim() is "-" | "*" | "+" | "•" {
+    fail Problem.stray_words
+  }
+
+  (since_midnight, read_name(before_note(before.trim_suffix(" \""))))
+}
+
+// Whether nothing follows but a note, or the dash that leads to a date.
+fn is_field_end(rest: Str) -> Bool {
+  unicode.trim(rest) is "" | "-" or rest[rest.skip(0, " ")] is ',' | '\t' | ':'
 }
 
 // Recognizes a spreadsheet's first row, such as "date,name". Any other line needs a date, so that
@@ -236,7 +260,9 @@ fn before_note(text: Str) -> Str {
 fn read_name(text: Str) -> Text {
   field = text[text.skip(0, " ")..]
   raw: Text = if field.strip_prefix("\"") is some(quoted) {
-    unquote(quoted)
+    (inside, rest) = unquote(quoted)
+    if not is_field_end(rest) { fail Problem.stray_words }
+    inside
   } else {
     bare = field.cut_in(separators).0.trim().trim_suffix(":").trim_suffix(" -")
     if mentions_a_time(bare) { fail Problem.unclear_time }
@@ -248,12 +274,13 @@ fn read_name(text: Str) -> Text {
   name
 }
 
-fn unquote(text: Str) -> Text {
+// Returns what's inside the quotation marks, and what follows them.
+fn unquote(text: Str) -> (Text, Str) {
   var name = "", rest = text
   loop {
     (piece, some(after)) = rest.cut('"') else fail Problem.unclosed_quote
     name.add(piece)
-    rest = after.strip_prefix("\"") else return name
+    rest = after.strip_prefix("\"") else return (name, after)
     name.add("\"")
   }
 }

@@ -126,10 +126,11 @@ expect read("2024-03-01 {each("23:30+14:00", "09:30Z")} Ben") == "2024-03-01T09:
 expect read("2024-02-29 21:30-12:00: Ben") == "2024-03-01T09:30:00.000Z Ben"
 
 test "words that are neither the name nor a note aren't dropped" {
-  expect parse(each("- 2024-03-01 Ben", "Ben 2024-03-01 2pm", `2024-03-01 "Big" Tom`)) fails _
+  line = each("- 2024-03-01 Ben", "* 2024-03-01: Ben", "Ben 2024-03-01 2pm", `2024-03-01 "Big" Tom`)
+  expect parse(line) fails :stray_words
 }
 
-expect parse(`Ben "2024-03-01"`).name == "Ben"
+expect parse(each(`Ben "2024-03-01"`, `"Ben" "2024-03-01"`, `"Ben" - 2024-03-01`)).name == "Ben"
 
 expect read("Ben 2024-03-01 9:30: {each("+10 points", "am here")}")
   == "2024-03-01T09:30:00.000Z Ben"
