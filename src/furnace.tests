@@ -1,4 +1,5 @@
 import random
+import ./entries { Entry }
 import ./model
 import ./samples { Turn, Turns, entry, record_from, record_of, record_with }
 
@@ -92,6 +93,31 @@ test "so does each figure of a long record, to the millisecond" (seed: Int, hour
   record = record_with(found)
   cold = model.cold_time(found, 1h * hours)
   for person, averted in Furnace(record, 1h * hours).cold_averted(record.names.size) {
+    cold_without = model.cold_time(found, 1h * hours, absent: record.names[person])
+    expect (averted - (cold_without - cold)).abs() < 0.001 and averted >= 0.0
+  }
+}
+
+// A crowd has shared moments, and long stretches in which one person's absence can't matter.
+test "so does each figure of a crowd, and two who always push together tie exactly" (
+  seed: Int,
+  hours: Hours,
+) {
+  var rng = random.new(seed), elapsed = 0s, found = List<Entry>()
+  for _ in 0..40 {
+    elapsed += 1m * hours * rng.below(if rng.below(8) == 0 { 600 } else { 130 })
+    for _ in 0..1 + rng.below(3) {
+      who = rng.below(1 + rng.below(12))
+      names: List<Text> = if who == 1 { ["Ada", "Zoe"] } else { ["P{who}"] }
+      for name in names { found.push(entry(name, elapsed)) }
+    }
+  }
+
+  record = record_with(found)
+  figures = Furnace(record, 1h * hours).cold_averted(record.names.size)
+  expect record.names[0] != "Ada" or figures[0] == figures[figures.size - 1]
+  cold = model.cold_time(found, 1h * hours)
+  for person, averted in figures {
     cold_without = model.cold_time(found, 1h * hours, absent: record.names[person])
     expect (averted - (cold_without - cold)).abs() < 0.001 and averted >= 0.0
   }

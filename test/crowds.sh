@@ -1,13 +1,37 @@
 #!/bin/sh
-# A large crew takes seconds and not minutes, in the built program, $PROGRAM.
+# A large crew takes seconds and not minutes in the built program, $PROGRAM, whatever the shape of
+# its record and however fast the heat fades.
 set -e
 
-# One date from a clock that was never set makes the fitted fade very slow.
-awk 'BEGIN {
-  print "1970-01-01 P0"
-  for (i = 0; i < 400000; i++)
-    printf "%d-%02d-%02d %02d:%02d P%d\n", 2005 + i % 19, 1 + i % 11, 1 + i % 27, i % 23, i % 59, i % 60000
-}' > record
+# Writes 300,000 entries by 60,000 people. The arguments give entry i's minute and its person.
+write_record() {
+  awk "BEGIN {
+    for (i = 0; i < 300000; i++) {
+      m = $1
+      printf \"%d-%02d-%02d %02d:%02d P%d\n\", 2005 + int(m / 483840), 1 + int(m / 40320) % 12,
+        1 + int(m / 1440) % 28, int(m / 60) % 24, m % 60, $2
+    }
+  }" > record
+}
 
-timeout 40 "$PROGRAM" record > out
-grep -q '400,001 pushes of air by a crew of 60,000' out
+expect_quick() {
+  timeout 40 "$PROGRAM" record "$@" > out || { echo "failed or too slow: $shape $*"; exit 1; }
+  grep -q 'pushes of air by a crew of 60,000' out
+}
+
+shape='steady turns'
+write_record 'i * 30' 'i % 60000'
+expect_quick --half-life 1m
+expect_quick --half-life 365d
+
+shape='one date from a clock that was never set'
+echo '1970-01-01 P0' >> record
+expect_quick
+
+shape='a crowd, and then a long solo'
+write_record 'i' '(i < 60000 ? i : 0)'
+expect_quick --half-life 7d
+
+shape='everyone at once, on five days'
+write_record 'int(i / 60000) * 14400' 'i % 60000'
+expect_quick --half-life 1d
