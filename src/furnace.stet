@@ -9,6 +9,7 @@ const cold_below = 0.25
 
 // One push, and the wait until the next. The last push of a record has no wait.
 pub data Stroke {
+  at: Moment,
   who: Person,
   heat: F64,  // just after the push, with the whole crew at work
   wait: F64,
@@ -23,14 +24,16 @@ pub fn Furnace.new(record: Record, half_life: HalfLife) -> Furnace {
   for at, push in record.pushes {
     next = record.pushes.get(at + 1) else push
     wait = (next.at - push.at).float_seconds()
-    kept = (-wait / half_life.float_seconds()).exp2()
+    kept = kept_after(wait, half_life)
     heat += 1.0
-    strokes.push(Stroke { who: push.who, heat, wait, kept })
+    strokes.push(Stroke { at: push.at, who: push.who, heat, wait, kept })
     heat *= kept
   }
 
   Furnace { half_life, strokes }
 }
+
+fn kept_after(wait: F64, half_life: HalfLife) -> F64 { (-wait / half_life.float_seconds()).exp2() }
 
 // How long this much heat would keep the furnace warm, if nobody came.
 pub fn Furnace.time_in_hand(self, heat: F64) -> F64 {
@@ -55,30 +58,61 @@ pub fn Furnace.cold_time(self) -> F64 {
   total
 }
 
-// For each of the crew, how much longer the furnace would have stood cold without them.
-pub fn Furnace.cold_averted(self, crew_size: Size) -> List<F64> {
-  var turns = List.filled(crew_size, List<Size>())
-  for at, stroke in @strokes { turns[stroke.who].push(at) }
-  List.filled_by(crew_size, person => @extra_cold_without(person, turns[person]))
+// All the pushes of one moment.
+data Round {
+  found: F64,  // the heat just before them, with the whole crew at work
+  pushes: Int,
+  last: Stroke,
+  next_lull: Size = 0,  // the first later round whose wait outlasts a lone push, or else the end
 }
 
-// Replays the fire without one person, whose strokes are at the positions in `turns`. Some time
-// after a missed stroke, the heat is the very same number as it was with them. Nothing can differ
-// from there until their next turn, so the replay skips to it. That keeps a large crew quick.
-fn Furnace.extra_cold_without(self, absent: Person, turns: [Size]) -> F64 {
-  var extra = 0.0, replayed = 0
-  for turn in turns {
-    if turn < replayed { continue }
-    var heat = if turn == 0 { 0.0 } else { @strokes[turn - 1].heat * @strokes[turn - 1].kept }
-    replayed = turn
-    for stroke in @strokes[turn..] {
-      replayed += 1
-      if stroke.who != absent { heat += 1.0 }
-      if heat == stroke.heat { break }
-      extra += @cold_during(stroke, heat) - @cold_during(stroke, stroke.heat)
-      heat *= stroke.kept
-    }
+// For each of the crew, how much longer the furnace would have stood cold without them.
+pub fn Furnace.cold_averted(self, crew_size: Size) -> List<F64> {
+  var rounds = List<Round>(), turns = List.filled(crew_size, List<Size>()), found = 0.0
+  for together in @strokes.chunks_by(stroke => stroke.at) {
+    for stroke in together { turns[stroke.who].push(rounds.size) }
+    last = together[together.size - 1]
+    rounds.push(Round { found, pushes: together.size, last })
+    found = (found + F64(together.size)) * last.kept
   }
 
-  extra
+  var next_lull = rounds.size
+  for at in reverse 0..rounds.size {
+    rounds[at].next_lull = next_lull
+    if rounds[at].last.kept < cold_below { next_lull = at }
+  }
+
+  turns.map(own => @extra_cold_without(rounds, own))
+}
+
+// Replays the fire without one person. `turns` has the round of each of their pushes, in order.
+//
+// Their absence can only matter after a round of their own, or in a lull, since any other wait is
+// covered by somebody else's push. So the replay jumps from one of those to the next. It stops at a
+// lull only while some heat is still missing, and a few dozen lulls fade that to nothing. That
+// keeps a large crew quick.
+fn Furnace.extra_cold_without(self, rounds: [Round], turns: [Size]) -> F64 {
+  var at = turns.first() else return 0.0
+  var extra = 0.0, found = rounds[at].found, done = 0
+  loop {
+    round = rounds[at]
+    own = turns[done..].find_where(turn => turn != at) else turns.size - done
+    done += own
+    (heat, usual) = (found + F64(round.pushes - own), round.found + F64(round.pushes))
+    extra += @cold_during(round.last, heat) - @cold_during(round.last, usual)
+
+    next_turn = turns.get(done) else rounds.size
+    next = if heat == usual { next_turn } else { min(next_turn, round.next_lull) }
+    if next == rounds.size { return extra }
+
+    // A subtraction could lose the little that others have left beside a long solo.
+    found = if next == at + 1 {
+      heat * round.last.kept
+    } else {
+      wait = (rounds[next].last.at - round.last.at).float_seconds()
+      rounds[next].found - (usual - heat) * kept_after(wait, @half_life)
+    }
+
+    at = next
+  }
 }
