@@ -73,3 +73,6 @@ test "and so they do for every record of two people on six given days" {
 
   expect_true_feats(found, 24h)
 }
+
+expect words_of(Show(record_of("2024-01-01 Ada"), 90s, _ => []))
+  .contains("halves in 1 minute 30 seconds.")
