@@ -76,3 +76,24 @@ test "and so they do for every record of two people on six given days" {
 
 expect words_of(Show(record_of("2024-01-01 Ada"), 90s, _ => []))
   .contains("halves in 1 minute 30 seconds.")
+
+test "the half-life that's printed is the very one that was used" (count: u32) {
+  half_life = 1m + each(1us, 1ms, 1s, 1m) * Int(count)
+  words = words_of(Show(record_of("2024-01-01 Ada"), half_life, _ => []))
+  said = (words.cut_text("halves in ").1 else panic("it's printed")).cut_text(". ").0
+  read = said.replace(",", "").words().list().chunks(2).list().sum(part => {
+    unit = match part[1].trim_suffix("s") {
+      "day" => 24h
+      "hour" => 1h
+      "minute" => 1m
+      "second" => 1s
+      else => panic("that's no unit")
+    }
+
+    (whole, fraction) = part[0].cut('.')
+    millionths = "{whole}{(fraction else "").pad_end(6, '0')}".to_int() else panic("a count")
+    millionths * unit.seconds()
+  })
+
+  expect read == half_life.micros()
+}
