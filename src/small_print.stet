@@ -58,7 +58,7 @@ fn last_appearances(show: Show, width: Int) -> List<Text> {
 }
 
 fn method(show: Show) -> Text {
-  half_life = wording.seconds(show.furnace.half_life.float_seconds())
+  half_life = wording.exactly(show.furnace.half_life)
   cold = wording.seconds(show.furnace.cold_time())
   "Every push adds the same heat, which halves in {half_life}. Below a quarter of one push, "
     + "the furnace is cold. With everyone at work, it stood cold for {cold}."

@@ -17,6 +17,13 @@ pub fn minutes(total: Int) -> Text {
 
 pub fn seconds(length: F64) -> Text { minutes(to_minutes(length)) }
 
+// For a length of a minute or more that mustn't be rounded.
+pub fn exactly(length: Duration) -> Text {
+  (whole, over) = (length / 1m, (length - length.round_down(1m)).float_seconds())
+  if over == 0.0 { return minutes(whole) }
+  "{minutes(whole)} {over.to_fixed(6).without_trailing_zeros()} {if over == 1.0 { "second" } else { "seconds" }}"
+}
+
 pub fn counted(count: Int, one: Str, many: Str) -> Text {
   "{count.with_commas()} {if count == 1 { one } else { many }}"
 }
