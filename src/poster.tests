@@ -148,3 +148,8 @@ test "a tie shares the top of the bill" {
   expect find_drawn(poster, each("Ada", "Ben"), :giant) is not none
   expect poster.contains("Without any one of Ada and Ben,") and poster.contains(" 1 DAY LONGER ")
 }
+
+test "a headliner called ^_^ gets the plaque, and not one giant underscore" {
+  poster = rescue_by("^_^")
+  expect poster.contains("██    ^ _ ^    ██") and find_drawn(poster, "Chatty", :medium) is none
+}
