@@ -23,3 +23,18 @@ test "each lettering takes more ink than the one below it" {
 
   for at in 1..ink.size { expect ink[at - 1] < ink[at] }
 }
+
+// The rows that have any ink.
+fn height_of(lines: [Line]) -> Int {
+  print.render(lines, :plain).lines().count(row => not row.is_blank())
+}
+
+test "whatever is drawn of a name stands as tall as a letter of that size" (marks: List<u8>) {
+  pool = "^_-.'’&:) 🔥7a".char_list()
+  name = marks.first_items(5).map(mark => "{pool[Int(mark) % pool.size]}").join("")
+  for letters in fits(name, 72) {
+    expect height_of(drawn(name, letters)) >= height_of(drawn("I", letters))
+  }
+}
+
+expect fits(each("7", "^a^"), 72).has(:giant)
