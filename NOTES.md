@@ -39,8 +39,9 @@
 - Names that differ only in case or spacing are one person, shown by their commonest spelling.
   Accents tell people apart. A repeated line is another push.
 - Big letters cover A to Z and digits. They drop accents and symbols, and the caption has the name
-  as written. A headliner whose name can't be drawn (another script, or too long), or a tie of more
-  than three, goes on a gold plaque, and then everything else is in ordinary type.
+  as written. A headliner whose name can't be drawn (another script, no letter or digit, or too
+  long), or a tie of more than three, goes on a gold plaque, and then everything else is in ordinary
+  type.
 - A solo is one person's pushes at two or more moments, with nobody else's between or beside them,
   on a fire that stays warm. It's measured from its first push to its last.
 - The narrowest rescue is the push that found the least warmth left. Relighting a cold furnace isn't

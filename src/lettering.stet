@@ -51,7 +51,8 @@ fn spell(words: Str) -> Text? {
     }
   }
 
-  if spelled.is_blank() { none } else { spelled }
+  // Marks alone, such as what's left of ^_^, would be smaller than the letters of a lower place.
+  if spelled.bytes.any(c => c.is_letter() or c.is_digit()) { spelled } else { none }
 }
 
 fn Face.break_into_rows(self, words: Str, width: Int) -> List<Text>? {
