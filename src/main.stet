@@ -35,6 +35,12 @@ fn color_support(coloring: Coloring) -> ColorSupport {
 
 // With no file named, a terminal isn't waited for. To type the lines, name the file "-".
 fn read_record(file: cli.FileOrDash?) -> Record? {
+  // The answer is what was parsed, unless it's that terminal.
+  claim if succeeds {
+    record.parse(_) returned result
+      or (result is none and file is none and Terminal.is_terminal(:input) returned true)
+  }
+
   if file is none and Terminal.is_terminal(:input) { return none }
   record.parse(io.reader_or_stdin(file?.path()).read_all())
 }
