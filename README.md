@@ -7,7 +7,7 @@ whoever the fire most depended on, who may have written only three times.
     stet build                              # writes tmp/main
     tmp/main examples/cousins.txt
     tmp/main                                # with no data, it invents a crew
-    git log --format='%ai %an' | tmp/main
+    git log --format='%ai %an' | tr -d , | tmp/main
 
 | Option | |
 |-|-|
