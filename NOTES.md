@@ -7,6 +7,19 @@
   record, unless `--half-life` gives it. It's never refitted when a person is left out.
 - **Over what time is cold counted?** From the record's first entry to its last, whoever is left
   out. The record says nothing of later days, so the very last entry earns no credit.
+- **Should one stray date set the rate?** Adding an entry for 1925 to examples/cousins.txt fits a
+  half-life of 64 years. Its writer headlines, and everyone else gets 0 minutes. The fit could ignore
+  the longest silences. For now, `--half-life` is the way out.
+- **Is a minute exact enough?** Figures that round to the same minute tie, so in a very short chat
+  20 seconds shares its billing with none. They could be given to the second.
+- **Should a heading choose the columns?** It doesn't, so the name is the first cell, or the one after
+  a leading date. "Fri,2024-03-01,Ada" goes to Fri, and "17,2024-03-01,Ada" to 17.
+- **Should more lines be refused as unclear?** Each of these is also a good line, and is read as one.
+  "10:00-11:00" is a time with an offset. "Ben:hi", "Fri Ben" and "Ben - weeded" are names, and so is
+  a name after a zone that isn't in src/time_words.stet. In a CSV note of several lines, a line such
+  as "see you 2024-05-01" is an entry.
+- **How are lookalike names told apart?** Names that differ by an invisible character are two people.
+  The picture and the lanes cut a name to about ten columns, so two long ones can have the same label.
 
 ## Rules that must always hold
 1. My figure is how much longer the furnace would have stood cold with my entries gone and nothing

@@ -24,6 +24,9 @@ Each line is one entry, with a date and a name in either order. The lines can be
     2025-01-09T07:15:00+03:00,"Okafor, Ife"
     Ruth, 2025-03-19
 
+Write a time by the 24-hour clock, just after its date, with an offset and not a zone's name. Put a
+name in quotation marks if it has a comma, or looks like part of a time.
+
 Blank lines, lines that begin with `#` and a heading such as `date,name` are skipped. Any other line
 that can't be read is named, and there's no poster (exit code 1). A wrong option, or a file that
 can't be read or written, gives exit code 2. To type the lines at a terminal, name the file `-`.
@@ -49,13 +52,14 @@ minute, and equal figures share a place on the bill.
 | A fitted half-life is the shortest round one at which the furnace counts as warm enough, unless the record is of one moment. | The cold time, the four-fifths test and the list of round half-lives are only tested. |
 | The longest solo is a true solo, and the narrowest rescue found the least warmth and names all who pushed then. Of equals, each is the earliest. | The warmth that each moment found is only tested, and so is the wording. The rescue's proof supposes that no warmth is NaN. |
 | No name that's read has a control character, or a mark that turns text around. | That no name breaks the frame is only tested. |
-| A crew is invented only if the input has no entries, or is a terminal that wasn't named. The poster is told that its crew is invented just when it is. | Printing the notice, and calling the furnace imagined, are only tested. |
+| A crew is invented only if the input has no entries, or is a terminal that wasn't named. The poster is told that its crew is invented just when it is. | Passing on the whole input, printing the notice, and calling the furnace imagined, are only tested. |
 
 **Checked on every run:** no figure is below nothing, and no row is wider than the frame. The
 program would stop rather than print either.
 
 **Only tested,** mostly on generated records:
 - Lines in each form above, with several spellings, offsets and notes, are read as they were meant.
+  Some thirty other ways of writing a time are read rightly or refused.
 - The figures use floating point, and agree with separate plain models to a millisecond. The fitted
   half-life, the feats and the heat band's peaks are compared with a model too.
 - The printed poster is read back, for crews of up to 22 and one of 120. Its bill has everyone once,
@@ -63,5 +67,5 @@ program would stop rather than print either.
   smaller crews, everyone also has one lane, one last appearance, and one color for their robe, name
   and strokes.
 
-A million entries by twenty people take about a second. The time grows with the crew: a hundred
-thousand entries by sixty thousand people, with a very slow fade, took 18 seconds.
+A million entries by twenty people take about a second and a half, and by thirty thousand people
+about three seconds.
