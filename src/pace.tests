@@ -1,5 +1,6 @@
 import ./model
 import ./samples { Turns, entry, record_from, record_of, record_with }
+import ./show { Show }
 
 fn fitted(lines: Str) -> Duration { fitted_furnace(record_of(lines)).half_life }
 
@@ -48,4 +49,24 @@ test "no shorter round half-life would do, by a plain model" (turns: Turns, pace
   for round in listed_rounds() {
     if round < chosen { expect model.cold_time(found, round) > fifth - 0.001 }
   }
+}
+
+const cousins: [u8] = embed "../examples/cousins.txt"
+
+test "one mistyped year leaves the cousins' half-life and their headliner alone" {
+  letters = cousins.utf8() else panic("the example is text")
+  stray = each("", "1925-03-01 Mina", "2052-03-01 Mina")
+  shown = Show(record_of("{letters}{stray}"), none, _ => [])
+  expect shown.furnace.half_life == 24h * 14 and shown.name(shown.bill.acts[0].who) == "Ruth"
+}
+
+test "a pause of a year doesn't slow the fade" {
+  spring = "2022-03-01 Tom\n2022-03-02 Tom\n2022-03-03 Ann\n2022-03-10 Ruth\n2022-03-18 Tom\n"
+  later = "2022-03-19 Ann\n2023-04-01 Tom\n2023-04-02 Ann\n2023-04-09 Ruth\n2023-04-15 Tom\n"
+  expect fitted(spring + later) == 24h * 3
+}
+
+test "two longest silences that are equal aren't shortened" {
+  before = "2024-01-01 Tom\n2024-01-02 Ann\n2024-01-03 Tom\n"
+  expect fitted("{before}2024-03-03 Ruth\n2024-05-02 Tom\n2024-05-03 Ann") == 24h * 21
 }
