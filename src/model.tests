@@ -32,6 +32,16 @@ pub fn cold_time(found: [Entry], half_life: Duration, absent: Str = "") -> F64 {
   cold
 }
 
+// The entries as they would be if the longest silence were only as long as the second longest.
+pub fn shortened(found: [Entry]) -> List<Entry> {
+  times = moments(found)
+  silences = List.filled_by(times.size - 1, at => (times[at + 1] - times[at], times[at + 1]))
+  [(longest, end), (second, _), ..] = silences.sorted().reversed() else return found.list()
+  found.map(entry => {
+    if entry.at < end { entry } else { Entry { ..entry, at: entry.at - (longest - second) } }
+  })
+}
+
 pub data Credit { name: Text, minutes: Int, pushes: Int }
 
 // The places on the bill from the top, with each tie in alphabetical order.

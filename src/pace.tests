@@ -1,5 +1,6 @@
+import ./entries { Entry }
 import ./model
-import ./samples { Turns, entry, record_from, record_of, record_with }
+import ./samples { Turns, entries_from, entry, record_of, record_with }
 import ./show { Show }
 
 fn fitted(lines: Str) -> Duration { fitted_furnace(record_of(lines)).half_life }
@@ -10,8 +11,10 @@ expect fitted("2024-03-01 Ada\n2024-03-01 Ben") == 24h
 expect fitted("0000-01-01 Ada\n9999-12-31 Ben") == 24h * 365 * 4096
 
 test "the whole crew keeps a fitted furnace warm four fifths of the time" (turns: Turns) {
-  record = record_from(turns)
-  expect fitted_furnace(record).cold_time() <= record.span().float_seconds() / 5.0 + 0.001
+  found = entries_from(turns)
+  shortened = record_with(model.shortened(found))
+  furnace = Furnace(shortened, fitted_furnace(record_with(found)).half_life)
+  expect furnace.cold_time() <= shortened.span().float_seconds() / 5.0 + 0.001
 }
 
 // Cold for exactly a fifth of the time is warm enough, and a second more isn't.
@@ -42,12 +45,48 @@ table Pace | step: Duration {
 test "no shorter round half-life would do, by a plain model" (turns: Turns, pace: Pace) {
   found =
     turns.map(turn => entry(turn.who.name, pace.step * turn.hour)) + [entry("eve", pace.step * 401)]
-  record = record_with(found)
-  chosen = fitted_furnace(record).half_life
-  fifth = record.span().float_seconds() / 5.0
-  expect listed_rounds().has(chosen) and model.cold_time(found, chosen) <= fifth + 0.001
+  chosen = fitted_furnace(record_with(found)).half_life
+  shortened = model.shortened(found)
+  fifth = record_with(shortened).span().float_seconds() / 5.0
+  expect listed_rounds().has(chosen) and model.cold_time(shortened, chosen) <= fifth + 0.001
   for round in listed_rounds() {
-    if round < chosen { expect model.cold_time(found, round) > fifth - 0.001 }
+    if round < chosen { expect model.cold_time(shortened, round) > fifth - 0.001 }
+  }
+}
+
+// Adds to one of the longest silences. Returns none unless there are at least two silences.
+fn lengthened(found: [Entry], extra: Duration) -> List<Entry>? {
+  times = Set.of(found.map(it => it.at)).keys().sorted()
+  if times.size < 3 { return none }
+  longest = try List.filled_by(times.size - 1, at => times[at + 1] - times[at]).find_max_by(d => d)
+  found.map(
+    it => entry(it.name, it.at - Moment.epoch() + if it.at > times[longest] { extra } else { 0s })
+  )
+}
+
+const extras = [1us, 1h, 24h * 365, 24h * 365 * 7000]
+
+test "making the longest silence longer still never changes the half-life" (turns: Turns) {
+  found = entries_from(turns)
+  half_life = fitted_furnace(record_with(found)).half_life
+  for extra in extras {
+    longer = lengthened(found, extra) else return
+    expect fitted_furnace(record_with(longer)).half_life == half_life
+  }
+}
+
+test "the figures and the cold time are over the true dates, at the fitted half-life" (
+  turns: Turns,
+) {
+  for extra in extras {
+    found = lengthened(entries_from(turns), extra) else return
+    shown = Show(record_with(found), none, _ => [])
+    cold = model.cold_time(found, shown.furnace.half_life)
+    expect (shown.furnace.cold_time() - cold).abs() < 0.001
+    for act in shown.bill.acts {
+      averted = model.cold_time(found, shown.furnace.half_life, shown.name(act.who)) - cold
+      expect (60.0 * F64(act.minutes) - averted).abs() < 30.001
+    }
   }
 }
 
