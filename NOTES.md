@@ -7,9 +7,6 @@
   record, unless `--half-life` gives it. It's never refitted when a person is left out.
 - **Over what time is cold counted?** From the record's first entry to its last, whoever is left
   out. The record says nothing of later days, so the very last entry earns no credit.
-- **Should one stray date set the rate?** Adding an entry for 1925 to examples/cousins.txt fits a
-  half-life of 64 years. Its writer headlines, and everyone else gets 0 minutes. The fit could ignore
-  the longest silences. For now, `--half-life` is the way out.
 - **Is a minute exact enough?** Figures that round to the same minute tie, so in a very short chat
   20 seconds shares its billing with none. They could be given to the second.
 - **Should a heading choose the columns?** It doesn't, so the name is the first cell, or the one after
@@ -23,20 +20,26 @@
 
 ## Rules that must always hold
 1. My figure is how much longer the furnace would have stood cold with my entries gone and nothing
-   else changed. It's never below nothing.
+   else changed, over the true dates, at the half-life that the poster prints. It's never below
+   nothing.
 2. Nobody with a smaller figure is billed above me or in bigger letters, and a tie shares its billing.
 3. The biggest letters on the poster go to whoever the fire most depended on, and to nobody else.
 4. No entry and no person is dropped. A line that can't be read stops the poster, and is named.
 5. The order of my lines doesn't change the poster.
 6. An invented crew is never passed off as real, and the furnace is always called imagined.
 7. No name can break the poster's frame or send commands to my terminal.
+8. Making a record's longest silence longer still never changes its fitted half-life, provided it has
+   at least two silences.
 
 ## Other rules
 - The fitted half-life is the shortest round one at which the whole crew keeps the furnace warm four
-  fifths of the time. So one very long silence slows the fade for the whole record. The round ones
-  are 1, 2, 3, 5, 10, 15, 20, 30 and 45 minutes; 1, 2, 3, 4, 6, 8, 12 and 18 hours; 1 to 7, 10, 14,
-  21, 30, 45, 60, 90, 120, 180, 270 and 365 days; and then each is twice the last. A record of one
-  moment gets a day.
+  fifths of the time, in the shortened record. The round ones are 1, 2, 3, 5, 10, 15, 20, 30 and 45
+  minutes; 1, 2, 3, 4, 6, 8, 12 and 18 hours; 1 to 7, 10, 14, 21, 30, 45, 60, 90, 120, 180, 270 and
+  365 days; and then each is twice the last. A record of one moment gets a day.
+- A silence is the time between two neighboring moments that have entries. In the shortened record,
+  the longest is only as long as the second longest, and all later entries are moved earlier to
+  match. If those two are equal, or there are fewer than two, nothing is shortened. Only the fit uses
+  that record. The figures, cold time, feats, dates and chart use the true one.
 - A date with no time is midnight, and a time with no offset is UTC. Dates are printed as they were
   written, but the chart's axis is in UTC.
 - An offset is from -12:00 to +14:00. A time with am or pm, a zone's name other than UTC, or an offset

@@ -36,6 +36,10 @@ Every entry adds the same heat, which halves with each half-life. The furnace is
 less than a quarter of one entry's heat. So one entry keeps it warm for two half-lives, and sixty-four
 at once only for eight.
 
+The half-life is fitted as if the record's longest silence were only as long as its second longest,
+so one mistyped year or one long pause doesn't set it. Everything else uses the true dates. A second
+very long silence still slows the fade, and `--half-life` is the way out.
+
 A person's figure is how much longer the furnace would have stood cold, between the record's first
 entry and its last, with their entries gone and nothing else changed. It's given to the nearest
 minute, and equal figures share a place on the bill.
@@ -49,7 +53,7 @@ minute, and equal figures share a place on the bill.
 | Each push has the moment and date that were read, and goes to the person whose name was read. Each person is listed once, by their commonest spelling. | Which spellings are one person is up to Stet's Unicode library. |
 | The same lines in any order give the same record, or are refused in every order. | The poster is drawn from that record and the options alone. |
 | The bill has everyone in the record once, with the figure that was worked out for them and their true count of pushes. Nobody with a smaller figure is placed higher or given a bigger size of letter, a tie shares its place and size, and only the highest figure gets the bill's biggest size. | Working out the figures, and printing the bill, are only tested. |
-| A fitted half-life is the shortest round one at which the furnace counts as warm enough, unless the record is of one moment. | The cold time, the four-fifths test and the list of round half-lives are only tested. |
+| A fitted half-life is the shortest round one at which the furnace counts as warm enough, unless the record is of one moment. That's judged with the longest silence cut to the second longest, and no other changed. The figures are worked out from the true record. | The cold time, the four-fifths test and the list of round half-lives are only tested. So is that a still longer silence gives the same half-life. |
 | The longest solo is a true solo, and the narrowest rescue found the least warmth and names all who pushed then. Of equals, each is the earliest. | The warmth that each moment found is only tested, and so is the wording. The rescue's proof supposes that no warmth is NaN. |
 | No name that's read has a control character, or a mark that turns text around. | That no name breaks the frame is only tested. |
 | A crew is invented only if the input has no entries, or is a terminal that wasn't named. The poster is told that its crew is invented just when it is. | Passing on the whole input, printing the notice, and calling the furnace imagined, are only tested. |

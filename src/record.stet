@@ -184,3 +184,30 @@ fn identify(spellings: [Spelling]) -> (List<Text>, Map<Text, Person>) {
 pub fn Record.first(self) -> Push { @pushes[0] }
 pub fn Record.last(self) -> Push { @pushes[@pushes.size - 1] }
 pub fn Record.span(self) -> Duration { @last().at - @first().at }
+
+// The time from the push before this one. It's a silence unless they share a moment.
+pub fn Record.wait_before(self, at: Int) -> Duration { @pushes[at].at - @pushes[at - 1].at }
+
+// The same pushes, moved earlier as far as it takes for no silence to be longer than `limit`.
+// Their written dates stay as they were, so this isn't a record to print.
+pub fn Record.with_silences_up_to(self, limit: Duration) -> Record {
+  require limit > 0s
+  claim result.pushes.size == @pushes.size
+  claim every at in 1..@pushes.size { result.wait_before(at) == min(@wait_before(at), limit) }
+
+  var pushes: List<Push> = [@pushes[0]]
+  for at in 1..@pushes.size {
+    invariant pushes.size == at and pushes[at - 1].at <= @pushes[at - 1].at
+    invariant every i, push in pushes {
+      push.who == @pushes[i].who and push.date == @pushes[i].date
+    }
+
+    invariant every i in 1..at {
+      pushes[i].at - pushes[i - 1].at == min(@wait_before(i), limit)
+    }
+
+    pushes.push(Push { ..@pushes[at], at: pushes[at - 1].at + min(@wait_before(at), limit) })
+  }
+
+  Record { names: @names, pushes }
+}

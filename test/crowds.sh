@@ -28,6 +28,10 @@ shape='one date from a clock that was never set'
 echo '1970-01-01 P0' >> record
 expect_quick
 
+shape='two stray dates, which slow the fitted fade'
+echo '1925-01-01 P1' >> record
+expect_quick
+
 shape='a crowd, and then a long solo'
 write_record 'i' '(i < 60000 ? i : 0)'
 expect_quick --half-life 7d
