@@ -158,3 +158,20 @@ test "a note after a colon changes nothing, whatever it says" (text: Text) {
   note = each("+10", "10:00", "pm", "EST", `"`, "2030-05-05", "")
   expect parse("{line}: {note} {text}") == parse(line)
 }
+
+fn name_on(line: Str) -> Text { (read_line(line) else panic("it's an entry")).name }
+
+test "a note after a dash isn't part of the name" {
+  expect name_on(each("2024-03-12 Tom - weeded", "2024-03-13 Tom – watered at 10:00")) == "Tom"
+  expect name_on(each("2024-03-21 - Tom - dug", "2024-03-27 - Tom")) == "Tom"
+  expect name_on("2024-03-17 Mary-Jane — back on 2024-04-01, with luck") == "Mary-Jane"
+  expect name_on(`2024-03-28 18:30 Mary-Jane - "beans": two rows`) == "Mary-Jane"
+  expect name_on(`2024-03-24 "Ann - plot 4" - sowed`) == "Ann - plot 4"
+}
+
+test "a dash begins no note on a line whose name comes first" {
+  dash = each("-", "–", "—")
+  expect parse("Tom 2024-03-13 {dash} watered") fails :stray_words
+  expect parse("\"Tom\" {dash} watered 2024-03-13") fails :stray_words
+  expect name_on("Tom {dash} plot 4, 2024-03-13") == "Tom {dash} plot 4"
+}
