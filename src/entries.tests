@@ -175,3 +175,58 @@ test "a dash begins no note on a line whose name comes first" {
   expect parse("\"Tom\" {dash} watered 2024-03-13") fails :stray_words
   expect name_on("Tom {dash} plot 4, 2024-03-13") == "Tom {dash} plot 4"
 }
+
+// Whatever would mean something elsewhere on a line.
+table Scrap | typed: Str {
+  word      | "weeded"
+  space     | " "
+  comma     | ","
+  tab       | "\t"
+  colon     | ": "
+  quote     | `"`
+  hyphen    | " - "
+  long_dash | " — "
+  date      | "2030-05-05"
+  clock     | "10:00"
+  offset    | "+03:00"
+  pm        | "pm"
+  zone      | "EST"
+  escape    | "\u{1b}[2J"
+}
+
+test "a one-line note after a dash changes nothing, whatever it says" (
+  spelling: Spelling,
+  scraps: List<Scrap>,
+  text: Text,
+  is_windows: Bool,
+) {
+  end = if is_windows { "\r" } else { "" }
+  for note in [
+    "",
+    scraps.map(scrap => scrap.typed).join(""),
+    text.replace("\r", "").replace("\n", ""),
+  ] {
+    for when in ["2024-03-01", "2024-03-01 9:30", "2024-03-01 09:30:00 +0300", `"2024-03-01"`] {
+      for gap in [" ", ",", "\t", ": ", " - "] {
+        line = "{when}{gap}{spelling.typed}"
+        expect name_on(line) == spelling.shown
+        for dash in [" - ", " – ", " — ", "  -  "] {
+          expect read_line("{line}{dash}{note}{end}") == read_line(line)
+        }
+      }
+    }
+  }
+}
+
+test "a dash stays in the name if it's in quotation marks, or lacks a space on either side" {
+  dash = each("-", "–", "—")
+  name = each("Ann{dash}Jo", "Ann {dash}Jo", "Ann{dash} Jo", "Ann \"plot {dash} 4\" Lee")
+  note = each("", " - sowed", ` – "beans"`)
+  expect name_on("2024-03-01 {name}{note}") == name
+  expect name_on("2024-03-01 \"Ann \"\"Jo\"\" {dash} 4\"{note}") == "Ann \"Jo\" {dash} 4"
+}
+
+test "a lone quotation mark in a name doesn't hide the dash after it" {
+  name = each(`Tom 6"`, `Tom "Big`)
+  expect name_on("2024-03-01 {name} - {each("dug", `said "hi"`)}") == name
+}

@@ -17,6 +17,8 @@ pub table Spelling | person: Str  | typed: Str          | shown: Str {
   hash             | "hash"       | "Fan #1"            | "Fan #1"
   leading_hash     | "hash first" | `"#2"`              | "#2"
   heading_word     | "day"        | "Day"               | "Day"
+  hyphenated       | "mary-jane"  | "Mary-Jane"         | "Mary-Jane"
+  quoted_dash      | "plot"       | `"Ann - plot 4"`    | "Ann - plot 4"
   selam            | "selam"      | "ሰላም"               | "ሰላም"
 }
 
