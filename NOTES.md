@@ -12,7 +12,7 @@
 - **Should a heading choose the columns?** It doesn't, so the name is the first cell, or the one after
   a leading date. "Fri,2024-03-01,Ada" goes to Fri, and "17,2024-03-01,Ada" to 17.
 - **Should more lines be refused as unclear?** Each of these is also a good line, and is read as one.
-  "10:00-11:00" is a time with an offset. "Ben:hi", "Fri Ben" and "Ben - weeded" are names, and so is
+  "10:00-11:00" is a time with an offset. "Ben:hi" and "Fri Ben" are names, and so is
   a name after a zone that isn't in src/time_words.stet. In a CSV note of several lines, a line such
   as "see you 2024-05-01" is an entry.
 - **How are lookalike names told apart?** Names that differ by an invisible character are two people.
@@ -30,6 +30,7 @@
 7. No name can break the poster's frame or send commands to my terminal.
 8. Making a record's longest silence longer still never changes its fitted half-life, provided it has
    at least two silences.
+9. What I write in a one-line note after a dash never changes the poster.
 
 ## Other rules
 - The fitted half-life is the shortest round one at which the whole crew keeps the furnace warm four
@@ -47,6 +48,12 @@
   looks like one of these, such as EST, needs quotation marks.
 - Only a note may follow a quoted name, or a date that comes after its name. So "Fri 2024-03-01 Ada"
   is refused. So is a line that begins with a list's bullet.
+- After a name that follows its date, a hyphen, en dash or em dash with an ordinary space on each side
+  begins a note, which may be empty. A dash without those spaces stays in the name. So does one inside
+  straight quotation marks, whether they're around the whole name or some of its words. On a line
+  whose name comes first, a dash never begins a note.
+- A name that looks like the rest of a time needs quotation marks before any note, so
+  "2024-03-01,2:30,pm - Ben" is refused.
 - Lines end with LF or CR LF. A carriage return inside a line is refused, even in a note or a comment.
 - A heading or a byte-order mark is skipped on any line, so records can be sorted or joined. A line
   that looks like a heading but has a date is refused.

@@ -21,11 +21,12 @@ Each line is one entry, with a date and a name in either order. The lines can be
 
     2025-01-04 Tom
     2025-01-06 18:30 Aunt Mina: anything after a comma, a tab, or a colon and a space is a note
+    2025-01-07 Mary-Jane - if the date comes first, so is anything after a dash between spaces
     2025-01-09T07:15:00+03:00,"Okafor, Ife"
     Ruth, 2025-03-19
 
 Write a time by the 24-hour clock, just after its date, with an offset and not a zone's name. Put a
-name in quotation marks if it has a comma, or looks like part of a time.
+name in quotation marks if it has a comma or a dash between spaces, or looks like part of a time.
 
 Blank lines, lines that begin with `#` and a heading such as `date,name` are skipped. Any other line
 that can't be read is named, and there's no poster (exit code 1). A wrong option, or a file that
@@ -63,7 +64,8 @@ program would stop rather than print either.
 
 **Only tested,** mostly on generated records:
 - Lines in each form above, with several spellings, offsets and notes, are read as they were meant.
-  Some thirty other ways of writing a time are read rightly or refused.
+  Some thirty other ways of writing a time are read rightly or refused. A note after a dash changes
+  nothing, whatever it says.
 - The figures use floating point, and agree with separate plain models to a millisecond. The fitted
   half-life, the feats and the heat band's peaks are compared with a model too.
 - The printed poster is read back, for crews of up to 22 and one of 120. Its bill has everyone once,

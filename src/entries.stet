@@ -43,9 +43,18 @@ pub fn read_line(bytes: [u8]) -> Entry? {
   // Otherwise, lines that end with a bare CR would pass as one entry's note, or as one comment.
   if text.has('\r') { fail Problem.stray_return }
   if text.is_empty() or text.starts_with("#") { return none }
-  if not is_heading(text) { return parse(line.trim_end()) }
+  if not is_heading(text) { return parse(trim_line_end(line)) }
   if find_date(text) is not none { fail Problem.dated_heading }
   none
+}
+
+// The space after a long dash is kept, since "Tom – " has an empty note. A hyphen needs no such
+// care, as one that ends a field is dropped.
+fn trim_line_end(line: Str) -> Str {
+  trimmed = line.trim_end()
+  has_empty_note =
+    (trimmed.ends_with(" –") or trimmed.ends_with(" —")) and line.get(trimmed.size) is ' '
+  if has_empty_note { line[..trimmed.size + 1] } else { trimmed }
 }
 
 // The name can't send a command to a terminal, break a line or turn the text around.
@@ -77,7 +86,7 @@ fn parse(line: Str) -> Entry {
 
 fn read_date_first(after: Str) -> (Duration, Text) {
   (since_midnight, rest) = read_time(after, is_name_next: true)
-  (since_midnight, read_name(before_note(next_field(rest))))
+  (since_midnight, read_name(before_dashed_note(before_note(next_field(rest)))))
 }
 
 // In "Fri 2024-03-01 Ada" or "- 2024-03-01: Ada", what comes first isn't the name.
@@ -254,6 +263,30 @@ fn next_field(text: Str) -> Str {
 // A chat log has its message after a colon.
 fn before_note(text: Str) -> Str {
   if text.trim_start().starts_with("\"") { text } else { text.cut_text(": ").0 }
+}
+
+const note_dashes: List<Text> = [" - ", " – ", " — "]
+
+// Cuts at the first dash that follows a name, has a space on each side, and isn't in quotation
+// marks.
+fn before_dashed_note(field: Str) -> Str {
+  var at = field.skip(0, " ")
+  if field[at..].strip_prefix("\"") is some(quoted) { at = field.size - unquote(quoted).1.size }
+  while at < field.size {
+    rest = field.bytes[at..]
+    if note_dashes.any(dash => rest.starts_with(dash)) { return field[..at] }
+    at += quoted_words_size(rest) else 1
+  }
+
+  field
+}
+
+// The size of a space and some quoted words, such as a nickname, if the text begins with them. A
+// mark that opens another word doesn't close them.
+fn quoted_words_size(text: [u8]) -> Int? {
+  (words, after) = (try text.strip_prefix(" \"")).cut('"')
+  rest = try after
+  if words.ends_with(" ") { none } else { text.size - rest.size }
 }
 
 // A name ends at a comma or a tab, unless it's in quotation marks as in CSV.
