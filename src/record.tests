@@ -94,3 +94,11 @@ test "nor does the order of one person's two dates for the same moment" {
   record = record_of(each("{east}\n{west}", "{west}\n{east}"))
   expect record.pushes.map(push => "{push.date}") == ["2024-03-01", "2024-03-02"]
 }
+
+test "names that look the same are one person" {
+  oneil = "2024-03-01 O’Neil\n2024-03-08 O'Neil\n2024-03-12 O’Neil\n"
+  tom = "2024-03-04 Tom\n2024-03-14 T\u{200b}om\n2024-03-17 Tom\n2024-03-18 Tom\u{2060}\n"
+  record = record_of(oneil + tom)
+  expect record.names == ["O’Neil", "Tom"]
+  expect record.pushes.map(push => push.who) == [0, 1, 0, 0, 1, 1, 1]
+}
