@@ -102,3 +102,48 @@ test "names that look the same are one person" {
   expect record.names == ["O’Neil", "Tom"]
   expect record.pushes.map(push => push.who) == [0, 1, 0, 0, 1, 1, 1]
 }
+
+table Unseen       | typed: Str {
+  soft_hyphen      | "\u{ad}"
+  zero_width_space | "\u{200b}"
+  non_joiner       | "\u{200c}"
+  joiner           | "\u{200d}"
+  word_joiner      | "\u{2060}"
+  as_emoji         | "\u{fe0f}"
+  byte_order_mark  | "\u{feff}"
+}
+
+// With `is_doubled`, a space at this place becomes two, with the character between them.
+data Insertion { place: u8, unseen: Unseen, is_doubled: Bool }
+
+fn disguised(name: Str, insertions: [Insertion]) -> Text {
+  var pieces = " {name} ".char_list().map(c => "{c}")
+  for insertion in insertions {
+    edit piece = pieces[Int(insertion.place) % pieces.size]
+    piece.add(insertion.unseen.typed)
+    if insertion.is_doubled and piece.starts_with(" ") { piece.add(" ") }
+  }
+
+  pieces.join("")
+}
+
+test "no unseen character or curly apostrophe makes a new person, or merges two" (
+  insertions: List<Insertion>,
+  is_curly: Bool,
+) {
+  names: List<Text> = ["Aunt May", "AuntMay", "O'Neil", "ONeil", "Zoe", "Zoe\u{308}", "ሰላም", "❤"]
+  lines = names.map(name => {
+    other = disguised(name.replace("'", if is_curly { "’" } else { "'" }), insertions)
+    "2024-03-01 {name}\n2024-03-02 {other}\n2024-03-03 {name}\n"
+  })
+
+  record = record_of(lines.join(""))
+  expect record.names == names.map(name => unicode.nfc(name))
+  for who in 0..names.size { expect record.pushes.count(push => push.who == who) == 3 }
+}
+
+test "a name with nothing to see, or with a mark that turns text around, is still refused" {
+  blank = each("\u{200b}", "\u{200c}\u{200d}", "\u{2060}", "\u{fe0f}", "\u{feff}")
+  expect parse("2024-03-01 {blank}") fails BadLine { number: 1, problem: :no_name }
+  expect parse("2024-03-01 T\u{200f}om") fails BadLine { number: 1, problem: :unsafe_name }
+}

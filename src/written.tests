@@ -19,6 +19,9 @@ pub table Spelling | person: Str  | typed: Str          | shown: Str {
   heading_word     | "day"        | "Day"               | "Day"
   hyphenated       | "mary-jane"  | "Mary-Jane"         | "Mary-Jane"
   quoted_dash      | "plot"       | `"Ann - plot 4"`    | "Ann - plot 4"
+  oneil            | "o'neil"     | "O'Neil"            | "O'Neil"
+  oneil_curly      | "o'neil"     | "o’neil"            | "o’neil"
+  ada_unseen       | "ada"        | "A\u{200b}da"       | "A\u{200b}da"
   selam            | "selam"      | "ሰላም"               | "ሰላም"
 }
 
