@@ -15,8 +15,8 @@
   "10:00-11:00" is a time with an offset. "Ben:hi" and "Fri Ben" are names, and so is
   a name after a zone that isn't in src/time_words.stet. In a CSV note of several lines, a line such
   as "see you 2024-05-01" is an entry.
-- **How are lookalike names told apart?** Names that differ by an invisible character are two people.
-  The picture and the lanes cut a name to about ten columns, so two long ones can have the same label.
+- **How are lookalike labels told apart?** The picture and the lanes cut a name to about ten columns,
+  so two long ones can have the same label.
 
 ## Rules that must always hold
 1. My figure is how much longer the furnace would have stood cold with my entries gone and nothing
@@ -60,7 +60,8 @@
 - A heading's first two cells are, in either order, one of date, when, time, timestamp and day, and
   one of name, who, person, author, sender and from.
 - Names that differ only in case or spacing are one person, shown by their commonest spelling.
-  Accents tell people apart. A repeated line is another push.
+  In deciding who is who, ’ counts as ', and U+00AD, U+200B to U+200D, U+2060, U+FE0F and U+FEFF are
+  ignored. Accents tell people apart. A repeated line is another push.
 - Big letters cover A to Z and digits. They drop accents and symbols, and the caption has the name
   as written. A headliner whose name can't be drawn (another script, no letter or digit, or too
   long), or a tie of more than three, goes on a gold plaque, and then everything else is in ordinary

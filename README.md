@@ -28,6 +28,9 @@ Each line is one entry, with a date and a name in either order. The lines can be
 Write a time by the 24-hour clock, just after its date, with an offset and not a zone's name. Put a
 name in quotation marks if it has a comma or a dash between spaces, or looks like part of a time.
 
+Names are one person if they differ only in case, spacing, a curly apostrophe, or a common invisible
+character such as a zero-width space. The poster shows the commonest spelling.
+
 Blank lines, lines that begin with `#` and a heading such as `date,name` are skipped. Any other line
 that can't be read is named, and there's no poster (exit code 1). A wrong option, or a file that
 can't be read or written, gives exit code 2. To type the lines at a terminal, name the file `-`.
@@ -51,7 +54,7 @@ minute, and equal figures share a place on the bill.
 | What's proved | Where the proof stops |
 |-|-|
 | A line is skipped only if it's blank, a comment, or a heading with no date. Every other line becomes one push, or else the first line that can't be read is named. | Recognizing a heading, finding a line's date, time and name, and accepting every good line are only tested. |
-| Each push has the moment and date that were read, and goes to the person whose name was read. Each person is listed once, by their commonest spelling. | Which spellings are one person is up to Stet's Unicode library. |
+| Each push has the moment and date that were read, and goes to the person whose name was read. Each person is listed once, by their commonest spelling. | Which spellings are one person is only tested. |
 | The same lines in any order give the same record, or are refused in every order. | The poster is drawn from that record and the options alone. |
 | The bill has everyone in the record once, with the figure that was worked out for them and their true count of pushes. Nobody with a smaller figure is placed higher or given a bigger size of letter, a tie shares its place and size, and only the highest figure gets the bill's biggest size. | Working out the figures, and printing the bill, are only tested. |
 | A fitted half-life is the shortest round one at which the furnace counts as warm enough, unless the record is of one moment. That's judged with the longest silence cut to the second longest, and no other changed. The figures are worked out from the true record. | The cold time, the four-fifths test and the list of round half-lives are only tested. So is that a still longer silence gives the same half-life. |

@@ -4,6 +4,7 @@ part proofs/record
 import time
 import unicode
 import ./entries { Entry }
+import ./lookalikes
 
 // A position in a record's `names`.
 pub type Person = Size
@@ -124,7 +125,9 @@ spec fn deed_of(names: [Text], push: Push) -> (Moment, time.Date, [u8]) {
 spec fn uses_of(name: Str, found: [Entry]) -> Int { found.count(entry => entry.name == name) }
 
 // Two names are one person's if they have the same key.
-spec fn key_of(name: Str) -> [u8] { unicode.name_key(name).bytes }
+fn name_key(name: Str) -> Text { unicode.name_key(lookalikes.fold(name)) }
+
+spec fn key_of(name: Str) -> [u8] { name_key(name).bytes }
 
 // Nobody is listed twice.
 spec fn is_alphabetical(names: [Text]) -> Bool {
@@ -150,12 +153,12 @@ fn spellings_in(found: [Entry]) -> List<Spelling> {
     counts.increment(entry.name)
   }
 
-  var spellings = counts.map((name, uses) => Spelling { key: unicode.name_key(name), uses, name })
+  var spellings = counts.map((name, uses) => Spelling { key: name_key(name), uses, name })
   spellings.sort_by(spelling => (spelling.key[..], -spelling.uses, spelling.name[..]))
   spellings
 }
 
-// Names that differ only in case are one person, who goes by their commonest spelling. Returns the
+// Names with the same key are one person, who goes by their commonest spelling. Returns the
 // people's names, and the person that each spelling means.
 fn identify(spellings: [Spelling]) -> (List<Text>, Map<Text, Person>) {
   proved require is_grouped(spellings)

@@ -1,0 +1,20 @@
+// The differences between two names that a reader can't be expected to see.
+import unicode
+
+// Gives the same text for two that look the same. It's for comparing, and not for printing.
+pub fn fold(text: Str) -> Text {
+  var seen = ""
+  for c in text.chars {
+    if not is_unseen(c) {
+      seen.push_char(if c == '’' { '\'' } else { c })
+    }
+  }
+
+  // An unseen character may have stood between two spaces, or between a letter and its accent.
+  unicode.nfc(unicode.words(seen).join(" "))
+}
+
+// The soft hyphen, the zero-width spaces and joiners, and the mark that asks for an emoji.
+fn is_unseen(c: Char) -> Bool {
+  c is '\u{ad}' | '\u{200b}'..='\u{200d}' | '\u{2060}' | '\u{fe0f}' | '\u{feff}'
+}
