@@ -55,3 +55,16 @@ test "a stroke stands in its own lane, under the time of its push" (turns: Turns
     }
   }
 }
+
+test "lanes whose labels would be the same have whole names above them instead" {
+  lines = "2024-03-01 Alexandra Whitfield\n2024-03-04 Alexandra Whitmore\n"
+    + "2024-03-08 Alexandra Whitfield\n2024-03-10 Christopher Lee\n2024-03-14 Tom\n"
+  expect drawn(Show(record_of(lines), none, _ => []), 52)[9..15].join("\n") == """
+    Alexandra Whitfield
+               │                    │
+    Alexandra Whitmore
+                        │
+    Christoph…                            │
+           Tom                                        │
+    """
+}
