@@ -68,3 +68,56 @@ test "lanes whose labels would be the same have whole names above them instead" 
            Tom                                        │
     """
 }
+
+// `reads` is what a person sees in the name's label.
+table Member | typed: Str                | reads: Str {
+  whitfield  | "Alexandra Whitfield"     | "Alexandra…"
+  whitmore   | "Alexandra Whitmore"      | "Alexandra…"
+  unseen     | "Alex\u{200b}andra Young" | "Alexandra…"
+  dotted     | "Alexandra…"              | "Alexandra…"
+  endless    | "Alexandra Wolfeschlegelsteinhausenbergerdorff of the Far Allotment" | "Alexandra…"
+  short      | "Alexandra"               | "Alexandra"
+  shouted    | "ALEXANDRA ZANE"          | "ALEXANDRA…"
+  straight   | "O'Neil-Smith"            | "O'Neil-Sm…"
+  curly      | "O’Neil-Smythe"           | "O'Neil-Sm…"
+  wide       | "火火火火火山"            | "火火火火…"
+  wider      | "火火火火水火火火火火火火火火火火火火火火火火火火火火火火火火火" | "火火火火…"
+  tom        | "Tom"                     | "Tom"
+}
+
+type ChartWidth = Int where 52 <= it <= 72
+
+fn text_of(line: Line) -> Text { line.map(part => part.text).join("") }
+
+test "every lane has a label that no other has, or else its person's whole name above it" (
+  members: List<Member>,
+  width: ChartWidth,
+) {
+  crew = Set.of(members + [Member.tom]).keys()
+
+  // Each pushes three times at once, so each lane is two rows high.
+  found = List.filled_by(3 * crew.size, at => entry(crew[at / 3].typed, 5h * (at / 3)))
+  show = Show(record_with(found), none, _ => [])
+  lines = draw(show, width)
+  var at = 9
+  for position, act in show.bill.acts {
+    (name, start) = (show.name(act.who), at)
+    member = crew.first_where(it => it.typed == name) else panic("they're in the crew")
+    is_shared = crew.count(other => other.reads == member.reads) > 1
+    while not text_of(lines[at]).contains("│") { at += 1 }
+    above = lines[start..at].map(line => "{text_of(line).trim_end()}")
+    expect above.join("").replace(" ", "") == if is_shared { name.replace(" ", "") } else { "" }
+    expect above.all(row => row != "" and not row.starts_with(" "))
+    expect (above.size > 1) == (is_shared and unicode.display_width(name) > width)
+
+    label = text_of(lines[at + 1]).cut_text("║").0.trim().replace("’", "'").replace("\u{200b}", "")
+    expect label == if is_shared { "" } else { member.reads }
+    at += 2
+    for line in lines[start..at] {
+      expect print.width_of(line) == width
+      expect line.all(part => part.text.is_blank() or part.ink == print.crew_ink(position))
+    }
+  }
+
+  expect lines[at].is_empty()
+}
