@@ -15,8 +15,6 @@
   "10:00-11:00" is a time with an offset. "Ben:hi" and "Fri Ben" are names, and so is
   a name after a zone that isn't in src/time_words.stet. In a CSV note of several lines, a line such
   as "see you 2024-05-01" is an entry.
-- **How are lookalike labels told apart?** The picture and the lanes cut a name to about ten columns,
-  so two long ones can have the same label.
 
 ## Rules that must always hold
 1. My figure is how much longer the furnace would have stood cold with my entries gone and nothing
@@ -75,4 +73,8 @@
   and the key says how many. There are twelve colors, and a larger crew repeats them.
 - Every person has a lane and a place on the bill. The picture has as many of them as fit, from the
   top of the bill.
+- A lane's label is its name, cut to ten columns. Labels that would read the same are left blank, and
+  each whole name is just above its lane, in its color, from the labels' first column, and wrapped at
+  the chart's width. A curly apostrophe or an ignored character doesn't tell labels apart, but case
+  does. The picture's labels are only cut, so two of those can be the same.
 - Input with no entries in it, such as an empty file, counts as no data.

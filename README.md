@@ -74,7 +74,7 @@ program would stop rather than print either.
 - The printed poster is read back, for crews of up to 22 and one of 120. Its bill has everyone once,
   in the model's order, beside their own figure, and the headliner's letters are the biggest. For the
   smaller crews, everyone also has one lane, one last appearance, and one color for their robe, name
-  and strokes.
+  and strokes. Lanes whose labels would read the same have whole names above them instead.
 
 A million entries by twenty people take about a second and a half, and by thirty thousand people
 about three seconds.

@@ -1,5 +1,6 @@
 // The band of heat, and below it a lane of strokes for each person.
 import unicode
+import ./lookalikes
 import ./print { Ink, Line, Span, gap, span }
 import ./show { Show }
 import ./timeline { Reading, Timeline, Warmth }
@@ -25,17 +26,32 @@ pub fn draw(show: Show, width: Int) -> List<Line> {
 
   counts = count_pushes(show, timeline)
   per_stroke = most(counts.map(row => most(row))).ceil_div(max_strokes)
+  shares_label = find_shared_labels(show.record.names)
   for position, act in show.bill.acts {
+    (name, ink) = (show.name(act.who), print.crew_ink(position))
     strokes = counts[act.who].map(pushes => pushes.ceil_div(per_stroke))
-    lines.extend(lane(show.name(act.who), print.crew_ink(position), strokes))
+    if shares_label[act.who] {
+      lines.extend(print.paragraph(name, ink, width) + lane("", ink, strokes))
+    } else {
+      lines.extend(lane(name, ink, strokes))
+    }
   }
 
   lines.map(line => line + [gap(width - print.width_of(line))]) + [Line()] + key(per_stroke)
 }
 
 fn labeled(label: Str, ink: Ink, marks: [Span]) -> Line {
-  [span(unicode.pad_start(unicode.truncate(label, label_columns), label_columns), ink), gap(1)]
-    + marks
+  [span(unicode.pad_start(cut_to_fit(label), label_columns), ink), gap(1)] + marks
+}
+
+fn cut_to_fit(label: Str) -> Text { unicode.truncate(label, label_columns) }
+
+// For each name, whether its label would read the same as another's.
+fn find_shared_labels(names: [Text]) -> List<Bool> {
+  labels = names.map(name => lookalikes.fold(cut_to_fit(name)))
+  var counts = Map<Text, Int>()
+  for label in labels { counts.increment(label) }
+  labels.map(label => counts.get(label) != 1)
 }
 
 // The height is how long the fire could last unaided, so it falls in a straight line as it cools.
