@@ -1,20 +1,10 @@
 # Notes
 
 ## Open questions about the spec
-- **What is "one steady rate"?** Here it's a half-life. If heat drained by a fixed amount a day,
-  nearly every entry would be worth the same time, and the chatterbox would headline.
-- **Which rate?** Letters and chat run at different paces, so the rate is fitted once to the whole
-  record, unless `--half-life` gives it. It's never refitted when a person is left out.
-- **Over what time is cold counted?** From the record's first entry to its last, whoever is left
-  out. The record says nothing of later days, so the very last entry earns no credit.
-- **Is a minute exact enough?** Figures that round to the same minute tie, so in a very short chat
-  20 seconds shares its billing with none. They could be given to the second.
-- **Should a heading choose the columns?** It doesn't, so the name is the first cell, or the one after
-  a leading date. "Fri,2024-03-01,Ada" goes to Fri, and "17,2024-03-01,Ada" to 17.
-- **Should more lines be refused as unclear?** Each of these is also a good line, and is read as one.
-  "10:00-11:00" is a time with an offset. "Ben:hi" and "Fri Ben" are names, and so is
-  a name after a zone that isn't in src/time_words.stet. In a CSV note of several lines, a line such
-  as "see you 2024-05-01" is an entry.
+- **Should a long dash be dropped where a hyphen is?** "2024-03-12 - Tom" and "2024-03-12 Tom -" are
+  Tom, but with an en dash or an em dash they're "– Tom" and "Tom –", who are other people.
+- **Is `Tom "Big - 6" nails` a name, or a name and a note?** Its dash is between quotation marks, so
+  it's all a name, and rule 9 doesn't cover it.
 
 ## Rules that must always hold
 1. My figure is how much longer the furnace would have stood cold with my entries gone and nothing
@@ -31,6 +21,11 @@
 9. What I write in a one-line note after a dash never changes the poster.
 
 ## Other rules
+- The steady rate is a half-life. Unless `--half-life` gives it, it's fitted once, and never refitted
+  without a person.
+- Cold is counted from the record's first entry to its last, whoever is left out. So the very last
+  entry earns no credit.
+- Figures are to the minute, and equal figures tie.
 - The fitted half-life is the shortest round one at which the whole crew keeps the furnace warm four
   fifths of the time, in the shortened record. The round ones are 1, 2, 3, 5, 10, 15, 20, 30 and 45
   minutes; 1, 2, 3, 4, 6, 8, 12 and 18 hours; 1 to 7, 10, 14, 21, 30, 45, 60, 90, 120, 180, 270 and
@@ -57,6 +52,12 @@
   that looks like a heading but has a date is refused.
 - A heading's first two cells are, in either order, one of date, when, time, timestamp and day, and
   one of name, who, person, author, sender and from.
+- A heading doesn't choose columns. The name is the first cell, or the one after a leading date, so
+  "Fri,2024-03-01,Ada" goes to Fri.
+- An unclear line that's also a good line is read as one. "10:00-11:00" is a time with an offset. A
+  note's colon needs a space after it, so "Ben:hi" is a name. So is "Fri Ben", and a name after a zone
+  that isn't in src/time_words.stet. In a CSV note of several lines, a line such as
+  "see you 2024-05-01" is an entry.
 - Names that differ only in case or spacing are one person, shown by their commonest spelling.
   In deciding who is who, ’ counts as ', and U+00AD, U+200B to U+200D, U+2060, U+FE0F and U+FEFF are
   ignored. Accents tell people apart. A repeated line is another push.

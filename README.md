@@ -35,6 +35,13 @@ Blank lines, lines that begin with `#` and a heading such as `date,name` are ski
 that can't be read is named, and there's no poster (exit code 1). A wrong option, or a file that
 can't be read or written, gives exit code 2. To type the lines at a terminal, name the file `-`.
 
+Some lines may not be read as you meant them:
+- `10:00-11:00` is a time with an offset, and not a range.
+- A note's colon needs a space after it, so `Ben:hi` is a name. A weekday or a little-known zone
+  between the date and the name becomes part of the name.
+- A heading doesn't choose columns, so `Fri,2024-03-01,Ada` goes to Fri.
+- Each line of a CSV note that has several is read by itself, and one with a date may be an entry.
+
 ## The billing
 Every entry adds the same heat, which halves with each half-life. The furnace is cold while it has
 less than a quarter of one entry's heat. So one entry keeps it warm for two half-lives, and sixty-four

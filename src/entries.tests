@@ -230,3 +230,10 @@ test "a lone quotation mark in a name doesn't hide the dash after it" {
   name = each(`Tom 6"`, `Tom "Big`)
   expect name_on("2024-03-01 {name} - {each("dug", `said "hi"`)}") == name
 }
+
+test "an unclear line that's also a good line is read as README.md says" {
+  expect read("2024-03-01 10:00-11:00 Ben") == "2024-03-01T21:00:00.000Z Ben"
+  name = each("Ben:hi", "Fri Ben", "NPT Ben")
+  expect name_on("2024-03-01 10:00 {name}") == name
+  expect name_on("Fri,2024-03-01,Ada") == "Fri" and name_on("see you 2024-05-01") == "see you"
+}
