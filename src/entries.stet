@@ -272,7 +272,8 @@ const note_dashes: List<Text> = [" - ", " – ", " — "]
 fn before_dashed_note(field: Str) -> Str {
   var at = field.skip(0, " ")
   if field[at..].strip_prefix("\"") is some(quoted) { at = field.size - unquote(quoted).1.size }
-  while at < field.size {
+  while field.bytes[at..].find(' ') is some(to_space) {
+    at += to_space
     rest = field.bytes[at..]
     if note_dashes.any(dash => rest.starts_with(dash)) { return field[..at] }
     at += quoted_words_size(rest) else 1
