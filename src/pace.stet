@@ -38,6 +38,9 @@ fn shortened(record: Record) -> Record {
 }
 
 fn waits(record: Record) -> List<Duration> {
+  claim result.size == record.pushes.size - 1
+  claim every at, wait in result { wait == record.pushes[at + 1].at - record.pushes[at].at }
+
   List.filled_by(record.pushes.size - 1, at => record.wait_before(at + 1))
 }
 
@@ -51,6 +54,8 @@ fn second_longest(waits: [Duration]) -> Duration {
     invariant 0s <= second <= longest and waits[..at].all(it => it <= longest)
     invariant waits[..at].count(it => it > second) == if longest > second { 1 } else { 0 }
     invariant longest == 0s or waits[..at].count(it => it >= longest) >= 1
+
+    // Two waits have reached the second longest: that one, and the longest.
     invariant second == 0s or waits[..at].count(it => it >= second) >= 2
 
     second = max(second, min(wait, longest))

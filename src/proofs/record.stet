@@ -19,6 +19,7 @@ proof fn same_entries(a: [[u8]], b: [[u8]]) {
   claim all_can_be_read(a) == all_can_be_read(b)
   decreases a.size
 
+  // Take one line out of both. The rest agree, and that line adds the same entries to each.
   if a.last() is some(line) and b.find(line) is some(at) {
     rest = b[..at] + b[at + 1..]
     prove b == b[..at] + [line] + b[at + 1..]
