@@ -1,10 +1,12 @@
 # Notes
 
 ## Open questions about the spec
-- **Should a long dash be dropped where a hyphen is?** "2024-03-12 - Tom" and "2024-03-12 Tom -" are
-  Tom, but with an en dash or an em dash they're "– Tom" and "Tom –", who are other people.
-- **Is `Tom "Big - 6" nails` a name, or a name and a note?** Its dash is between quotation marks, so
-  it's all a name, and rule 9 doesn't cover it.
+- **Should a chat be refused when a bare carriage return has a stamp after it?** It is, even after a
+  name's colon, where rule 12 says that nothing matters. Otherwise a chat whose lines end with CR
+  would pass as one message and lose the rest, against rule 4.
+- **Is a long dash a list's bullet?** "- 2024-03-01: Ben" is refused, but with an en dash or an em
+  dash it goes to somebody called "–". The hyphen there is refused and not dropped, so the rule about
+  dropped dashes doesn't cover it.
 
 ## Rules that must always hold
 1. My figure is how much longer the furnace would have stood cold with my entries gone and nothing
@@ -19,6 +21,10 @@
 8. Making a record's longest silence longer still never changes its fitted half-life, provided it has
    at least two silences.
 9. What I write in a one-line note after a dash never changes the poster.
+10. A chat's poster is exactly that of a plain record of the same moments and people, after ignoring
+    and renaming.
+11. Every line of my chat is counted once, and the order of day and month is never guessed.
+12. What I say after my name's colon, or on continuing lines, never changes the poster.
 
 ## Other rules
 - The steady rate is a half-life. Unless `--half-life` gives it, it's fitted once, and never refitted
@@ -43,11 +49,15 @@
   is refused. So is a line that begins with a list's bullet.
 - After a name that follows its date, a hyphen, en dash or em dash with an ordinary space on each side
   begins a note, which may be empty. A dash without those spaces stays in the name. So does one inside
-  straight quotation marks, whether they're around the whole name or some of its words. On a line
-  whose name comes first, a dash never begins a note.
+  straight quotation marks, whether they're around the whole name or some of its words, as in
+  `Tom "Big - 6" nails`. On a line whose name comes first, a dash never begins a note.
+- A hyphen, en dash or em dash is dropped if it stands between the date and the name, or after both
+  with nothing more to follow. So "2024-03-12 – Tom", "2024-03-12 Tom –" and "Tom – 2024-03-12" are
+  Tom.
 - A name that looks like the rest of a time needs quotation marks before any note, so
   "2024-03-01,2:30,pm - Ben" is refused.
-- Lines end with LF or CR LF. A carriage return inside a line is refused, even in a note or a comment.
+- Lines end with LF or CR LF. In a plain record, a carriage return inside a line is refused, even in
+  a note or a comment.
 - A heading or a byte-order mark is skipped on any line, so records can be sorted or joined. A line
   that looks like a heading but has a date is refused.
 - A heading's first two cells are, in either order, one of date, when, time, timestamp and day, and
@@ -78,4 +88,37 @@
   each whole name is just above its lane, in its color, from the labels' first column, and wrapped at
   the chart's width. A curly apostrophe or an ignored character doesn't tell labels apart, but case
   does. The picture's labels are only cut, so two of those can be the same.
-- Input with no entries in it, such as an empty file, counts as no data.
+- A plain record with no entries in it, such as an empty file, counts as no data.
+
+### Chats
+- A stamp is `DATE, TIME - ` or `[DATE, TIME] `, at the very start of its line, with just those
+  spaces. The comma is optional. A line of any other shape is unstamped.
+- DATE is like 2024-03-12, or is a day and a month of one or two digits and then a year of four, or
+  of two for 20xx. Each joint is `/`, `.` or `-`, and the two needn't match.
+- TIME is in UTC. Its hour has one or two digits, and its minutes and optional seconds have two, up
+  to 59. An am or pm may follow, in any case, with or without either dot, directly or after one space,
+  U+00A0 or U+202F. Then the hour is 1 to 12, and 12 am is midnight. Otherwise it's 0 to 23.
+- U+200E, U+200F, U+202A to U+202E, U+2066 to U+2069 and U+FEFF are dropped before a line is read.
+- A message is one push. Its sender runs from the stamp to the first colon that has a space after it
+  or ends the line, and all of that is the name. A stamped line with no such colon is a notice.
+- A sender that's empty, unsafe or not UTF-8 is refused, even if it's ignored. The rest of a message,
+  a notice and a continuing line may hold any bytes, except a carriage return and then a stamp.
+- Only blank lines may come before the first stamp. A chat has no comments or headings.
+- `--dates` gives the order of day and month. Otherwise it's the one in which every stamp's date
+  exists, notices included. If both work and they disagree on a message's date, the chat is refused.
+  If neither does, the bad line is the one that rules out the last order left.
+- The counts on standard error have blank lines among the other lines. The line break that ends a
+  chat doesn't begin another line.
+- The first bad line is reported first, then an unsettled order, then a chat with no messages (all
+  exit code 1), and only then a name that matches nobody (exit code 2).
+- `--chat` never invents a crew. With no file named, a terminal isn't waited for, so it's a chat
+  with no messages.
+
+### Ignoring and renaming
+- `--ignore` and `--rename` match names as the bill does. `--ignore` and `--dates` need `--chat`.
+- An ignored sender's messages are notices, so their dates can rule out an order but can't leave it
+  unsettled. Ignoring comes first, so a rename of an ignored sender matches nobody.
+- A rename is split at its first `=`. All of NEW is the name, with its spacing tidied, and it counts
+  as one of that person's spellings. It can't be empty or unsafe, or have a line break.
+- Renames don't chain. Two with the same person as OLD are refused, even if they agree.
+- With no data, a rename matches nobody, so it's refused and no crew is invented.
