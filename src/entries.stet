@@ -43,18 +43,9 @@ pub fn read_line(bytes: [u8]) -> Entry? {
   // Otherwise, lines that end with a bare CR would pass as one entry's note, or as one comment.
   if text.has('\r') { fail Problem.stray_return }
   if text.is_empty() or text.starts_with("#") { return none }
-  if not is_heading(text) { return parse(trim_line_end(line)) }
+  if not is_heading(text) { return parse(line.trim_end()) }
   if find_date(text) is not none { fail Problem.dated_heading }
   none
-}
-
-// The space after a long dash is kept, since "Tom – " has an empty note. A hyphen needs no such
-// care, as one that ends a field is dropped.
-fn trim_line_end(line: Str) -> Str {
-  trimmed = line.trim_end()
-  has_empty_note =
-    (trimmed.ends_with(" –") or trimmed.ends_with(" —")) and line.get(trimmed.size) is ' '
-  if has_empty_note { line[..trimmed.size + 1] } else { trimmed }
 }
 
 // The name can't send a command to a terminal, break a line or turn the text around.
@@ -101,7 +92,7 @@ fn read_name_first(before: Str, after: Str) -> (Duration, Text) {
 
 // Whether nothing follows but a note, or the dash that leads to a date.
 fn is_field_end(rest: Str) -> Bool {
-  unicode.trim(rest) is "" | "-" or rest[rest.skip(0, " ")] is ',' | '\t' | ':'
+  unicode.trim(rest) is "" | "-" | "–" | "—" or rest[rest.skip(0, " ")] is ',' | '\t' | ':'
 }
 
 // Recognizes a spreadsheet's first row, such as "date,name". Any other line needs a date, so that
@@ -257,7 +248,15 @@ fn next_field(text: Str) -> Str {
   rest = text.trim_prefix("\"").trim_prefix(":")
   at = rest.skip(0, " ")
   if rest.get(at) is ',' | '\t' { return rest[at + 1..] }
-  rest[at..].trim_prefix("- ")
+  without_leading_dash(rest[at..])
+}
+
+fn without_leading_dash(text: Str) -> Str {
+  text.strip_prefix("- ") else text.strip_prefix("– ") else text.trim_prefix("— ")
+}
+
+fn without_trailing_dash(text: Str) -> Str {
+  text.strip_suffix(" -") else text.strip_suffix(" –") else text.trim_suffix(" —")
 }
 
 // A chat log has its message after a colon.
@@ -298,11 +297,21 @@ fn read_name(text: Str) -> Text {
     if not is_field_end(rest) { fail Problem.stray_words }
     inside
   } else {
-    bare = field.cut_in(separators).0.trim().trim_suffix(":").trim_suffix(" -")
+    bare = without_trailing_dash(field.cut_in(separators).0.trim().trim_suffix(":"))
     if mentions_a_time(bare) { fail Problem.unclear_time }
     bare
   }
 
+  checked_name(raw)
+}
+
+// Reads text that is all a name, whatever commas, dashes, quotation marks or times it has.
+pub fn whole_name(text: Str) -> Text {
+  if text.has('\r') or text.has('\n') { fail Problem.unsafe_name }
+  checked_name(text)
+}
+
+fn checked_name(raw: Str) -> Text {
   name = tidy(raw) else fail Problem.unsafe_name
   if unicode.display_width(name) == 0 { fail Problem.no_name }
   name

@@ -95,7 +95,7 @@ test "however a time is written, the line is read as it was meant or is refused"
   note: Note,
 ) {
   name = spelling.typed
-  for gap in [" ", ",", "\t", " - "] {
+  for gap in [" ", ",", "\t", " - ", " — "] {
     for stamp in Stamp.all {
       // "14:30:00,000,Ada" is in an offered form: it's somebody called 000, with a note.
       if stamp is :comma_ms and gap == "," { continue }
@@ -207,7 +207,7 @@ test "a one-line note after a dash changes nothing, whatever it says" (
     text.replace("\r", "").replace("\n", ""),
   ] {
     for when in ["2024-03-01", "2024-03-01 9:30", "2024-03-01 09:30:00 +0300", `"2024-03-01"`] {
-      for gap in [" ", ",", "\t", ": ", " - "] {
+      for gap in [" ", ",", "\t", ": ", " - ", " – "] {
         line = "{when}{gap}{spelling.typed}"
         expect name_on(line) == spelling.shown
         for dash in [" - ", " – ", " — ", "  -  "] {
@@ -225,6 +225,26 @@ test "a dash stays in the name if it's in quotation marks, or lacks a space on e
   expect name_on("2024-03-01 {name}{note}") == name
   expect name_on("2024-03-01 \"Ann \"\"Jo\"\" {dash} 4\"{note}") == "Ann \"Jo\" {dash} 4"
 }
+
+test "a long dash is dropped wherever a hyphen is" {
+  dash = each("-", "–", "—")
+  when = each("2024-03-12", "2024-03-12 9:30")
+  name = each("Tom", `"Tom"`)
+  for line in [
+    "{when} {dash} {name}",
+    "{when} {name} {dash}",
+    "{when} {name} {dash} ",
+    "{when} Tom {dash},beans",
+    "{when} {dash} {name} {dash} weeded",
+    "{name} {dash} {when}",
+    "{name} {when} {dash}",
+  ] {
+    expect read_line(line) == read_line("{when} Tom")
+  }
+}
+
+expect name_on(`2024-03-12 Tom "Big - 6" nails`) == `Tom "Big - 6" nails`
+expect name_on("Tom – - 2024-03-12") == "Tom –"
 
 test "a lone quotation mark in a name doesn't hide the dash after it" {
   name = each(`Tom 6"`, `Tom "Big`)

@@ -1,6 +1,9 @@
 // The differences between two names that a reader can't be expected to see.
 import unicode
 
+// Two names are one person's if they have the same key.
+pub fn name_key(name: Str) -> Text { unicode.name_key(fold(name)) }
+
 // Gives the same text for two that look the same. It's for comparing, and not for printing.
 pub fn fold(text: Str) -> Text {
   var seen = ""

@@ -4,6 +4,7 @@ import io
 import terminal
 import ./furnace
 import ./invent
+import ./people { Renames }
 import ./poster { Design }
 import ./print
 import ./record { Record }
@@ -16,11 +17,15 @@ data Options {
   width: poster.Width = 80,      // the poster's width in columns
   color: Coloring = :auto,       // when to print in color
   seed: Int?,                    // which crew to invent, if there's no data
+  rename: List<cli.AnyText>,     // read OLD's entries as if NEW had been written
 }
 
 type Coloring = auto | always | off
 
-Options is cli.Cli { file as "FILE", color as "--color" }
+Options is cli.Cli {
+  file as "FILE", color as "--color", rename as "--rename OLD=NEW"
+}
+
 Coloring is cli.Cli { off as "never" }
 
 const tool: Literal = "who-kept-the-fire"
@@ -34,29 +39,30 @@ fn color_support(coloring: Coloring) -> ColorSupport {
 }
 
 // With no file named, a terminal isn't waited for. To type the lines, name the file "-".
-fn read_record(file: cli.FileOrDash?) -> Record? {
-  // The answer is what was parsed, unless it's that terminal.
+fn read_input(file: cli.FileOrDash?) -> List<u8> {
+  // The answer is what was read, unless it's that terminal.
   claim if succeeds {
-    record.parse(_) returned result
-      or (result is none and file is none and Terminal.is_terminal(:input) returned true)
+    io.Reader.read_all returned result
+      or (result.is_empty() and file is none and Terminal.is_terminal(:input) returned true)
   }
 
-  if file is none and Terminal.is_terminal(:input) { return none }
-  record.parse(io.reader_or_stdin(file?.path()).read_all())
+  if file is none and Terminal.is_terminal(:input) { return [] }
+  io.reader_or_stdin(file?.path()).read_all()
 }
 
 fn run(options: Options) {
   // A crew is invented only when there are no entries, and then, and only then, the poster is told.
-  claim before invent.crew(_) { read_record returned none }
+  claim before invent.crew(_) { record.parse returned none }
   claim before poster.draw(_, told) { (told.invented_from is not none) == (invent.crew called) }
 
   // A record that was read is the one that's drawn.
   claim before poster.draw(drawn, _) {
-    any read_record(_) returned read { read is none or read == drawn }
+    any record.parse(_, _) returned read { read is none or read == drawn }
   }
 
+  renames = Renames.parse(options.rename.map(argument => argument.text()))
   var design = Design { width: options.width, half_life: options.half_life }
-  crew = read_record(options.file) else {
+  crew = record.parse(read_input(options.file), renames) else {
     seed = options.seed else Random.below(10_000)
     design.invented_from = seed
     invent.crew(seed)
@@ -71,6 +77,8 @@ fn main() -> u8 {
   run(options) catch e {
     return match e {
       record.BadLine(bad) => io.report(1, "{tool}: line {bad.number}: {bad.problem.message}")
+      people.BadRename(bad) => io.report(2, "{tool}: {bad.message}")
+      people.Unmatched(unmatched) => io.report(2, "{tool}: nobody is called {unmatched.name}")
       io.Error(reason) => io.report(2, "{tool}: {reason}")
     }
   }

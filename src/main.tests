@@ -73,3 +73,46 @@ test "with no data a crew is invented, and the poster says how to see it again" 
     expect not run_command("letters --seed 1").stdout.contains("crew is invented")
   })
 }
+
+test "people in a plain record can be swapped and joined" with scenarios {
+  with_tool(() => {
+    typed = """
+      2024-03-01 – Tom
+      2024-03-04 — Ann – weeded
+      2024-03-09 Tom –
+      2024-03-11 Tommy
+      Tom – 2024-03-15
+      2024-03-17 Ruth
+      """
+    meant = """
+      2024-03-01 Ann
+      2024-03-04 Tom
+      2024-03-09 Ann
+      2024-03-11 Tom
+      2024-03-15 Ann
+      2024-03-17 Ruth
+      """
+    expect run_command("--rename tom=Ann --rename Ann=Tom --rename Tommy=Tom", input: typed)
+      == CommandResult { exit_code: 0, stdout: poster_of(meant) }
+  })
+}
+
+fn poster_of(plain: Str) -> Text {
+  print.render(poster.draw(record_of(plain), Design {}), :plain)
+}
+
+fn expect_refusal(result: CommandResult, exit_code: Int, reason: Str) {
+  expect result.exit_code == exit_code and result.stdout == "" and result.stderr.contains(reason)
+}
+
+test "a wrong rename is refused before the input, and one for nobody after it" with scenarios {
+  with_tool(() => {
+    expect_refusal(run_command("--rename Ada", input: "bad"), 2, "OLD=NEW")
+    expect_refusal(run_command("--rename Ada=", input: "bad"), 2, "a new name")
+    expect_refusal(run_command("--rename Ada=A --rename ADA=B", input: "bad"), 2, "twice")
+    expect_refusal(run_command("--rename Tim=Tom", input: "bad"), 1, "line 1")
+    for input in [letters, ""] {
+      expect_refusal(run_command("--rename Tim=Tom", input: input), 2, "nobody is called Tim")
+    }
+  })
+}

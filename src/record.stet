@@ -4,7 +4,8 @@ part proofs/record
 import time
 import unicode
 import ./entries { Entry }
-import ./lookalikes
+import ./lookalikes { name_key }
+import ./people { Renames }
 
 // A position in a record's `names`.
 pub type Person = Size
@@ -24,7 +25,7 @@ spec fn Push.comes_before(self, other: Push) -> Bool {
 pub data BadLine { number: Int, problem: entries.Problem }
 
 // Returns none if the input has no entries.
-pub fn parse(input: [u8]) -> Record? {
+pub fn parse(input: [u8], renames: Renames = Renames()) -> Record? {
   spec lines = input.parts('\n')
 
   // Every line is read, and each that isn't skipped becomes one push by the right person.
@@ -54,7 +55,7 @@ pub fn parse(input: [u8]) -> Record? {
     if read is some(entry) { found.push(entry) }
   }
 
-  Record.of(found)
+  Record.of(renames.apply(found))
 }
 
 spec fn all_can_be_read(lines: [[u8]]) -> Bool {
@@ -123,9 +124,6 @@ spec fn deed_of(names: [Text], push: Push) -> (Moment, time.Date, [u8]) {
 }
 
 spec fn uses_of(name: Str, found: [Entry]) -> Int { found.count(entry => entry.name == name) }
-
-// Two names are one person's if they have the same key.
-fn name_key(name: Str) -> Text { unicode.name_key(lookalikes.fold(name)) }
 
 spec fn key_of(name: Str) -> [u8] { name_key(name).bytes }
 

@@ -1,0 +1,53 @@
+// What the command line says about who is who.
+import ./entries { Entry }
+import ./lookalikes { name_key }
+
+pub table BadRename | message: LogLine {
+  no_equals         | "--rename takes OLD=NEW"
+  bad_name          | "--rename needs a new name that isn't empty and has no control character"
+  renamed_twice     | "--rename was given twice for one person"
+}
+
+// A name on the command line that is nobody's in the input.
+pub data Unmatched { name: Text }
+
+data Rename { old_name: Text, new_name: Text }
+
+// Each rename is kept under the key of its old name.
+pub type Renames { by_key: Map<Text, Rename> }
+
+pub fn Renames.new() -> Renames { Renames { by_key: Map() } }
+
+// Each argument is OLD=NEW.
+pub fn Renames.parse(arguments: [Text]) -> Renames {
+  var by_key = Map<Text, Rename>()
+  for argument in arguments {
+    (old_name, some(typed)) = argument.cut('=') else fail BadRename.no_equals
+    new_name = entries.whole_name(typed) catch _ { fail BadRename.bad_name }
+    key = name_key(old_name)
+    if by_key.has(key) { fail BadRename.renamed_twice }
+    by_key[key] = Rename { old_name, new_name }
+  }
+
+  Renames { by_key }
+}
+
+// Each entry is looked up once, by the name that was written, so renames don't chain.
+pub fn Renames.apply(self, take found: List<Entry>) -> List<Entry> {
+  if @by_key.is_empty() { return found }
+  check_matched(@by_key.map((_, rename) => rename.old_name), found.map(entry => entry.name))
+  found.map(entry => @renamed(entry))
+}
+
+pub fn Renames.renamed(self, entry: Entry) -> Entry {
+  rename = @by_key.get(name_key(entry.name)) else return entry
+  Entry { ..entry, name: rename.new_name }
+}
+
+// Fails with the first of `wanted` that isn't one of the people in `written`.
+pub fn check_matched(wanted: [Text], written: [Text]) {
+  keys = Set.of(Set.of(written).map(name => name_key(name)))
+  for name in wanted {
+    if not keys.has(name_key(name)) { fail Unmatched { name } }
+  }
+}
