@@ -12,6 +12,7 @@ pub table Problem | message: LogLine {
   no_date         | "expected a date such as 2024-03-01, and a name"
   dated_heading   | "this could be a heading or an entry; to skip it, begin it with #"
   bad_date        | "there's no such date"
+  no_such_time    | "there's no such time"
   bad_time        | "expected a 24-hour time such as 14:30, 14:30:05 or 14:30:05+03:00"
   unclear_time    | "write the time like 14:30+03:00, just after the date; if a name only looks like part of a time, put it in quotation marks"
   no_name         | "there's a date but no name"
@@ -21,7 +22,7 @@ pub table Problem | message: LogLine {
 }
 
 const byte_order_mark = "\u{feff}"
-const date_shape = "0000-00-00"
+pub const date_shape = "0000-00-00"
 const padding = ascii_set(" \t,\"")
 const spaces_and_quotes = ascii_set(" \"")
 const separators = ascii_set("\t,")
@@ -128,7 +129,7 @@ fn find_date(line: Str) -> Size? {
 }
 
 // Whether the text begins with the shape, in which 0 stands for any digit.
-fn has_shape(text: [u8], shape: Str) -> Bool {
+pub fn has_shape(text: [u8], shape: Str) -> Bool {
   if text.size < shape.size { return false }
   for at, wanted in shape.bytes {
     matches = if wanted == '0' { text[at].is_digit() } else { text[at] == wanted }
