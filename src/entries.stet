@@ -12,6 +12,8 @@ pub table Problem | message: LogLine {
   no_date         | "expected a date such as 2024-03-01, and a name"
   dated_heading   | "this could be a heading or an entry; to skip it, begin it with #"
   bad_date        | "there's no such date"
+  no_stamp        | "a chat begins with a stamp, such as 12/03/2024, 18:30 - or [3/12/24, 6:30 PM]"
+  other_order     | "there's no such date in the order of day and month that --dates or an earlier line gave"
   no_such_time    | "there's no such time"
   bad_time        | "expected a 24-hour time such as 14:30, 14:30:05 or 14:30:05+03:00"
   unclear_time    | "write the time like 14:30+03:00, just after the date; if a name only looks like part of a time, put it in quotation marks"

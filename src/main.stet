@@ -2,12 +2,14 @@ import cli
 import colors { ColorSupport }
 import io
 import terminal
+import ./chat
 import ./furnace
 import ./invent
 import ./people { Renames }
 import ./poster { Design }
 import ./print
 import ./record { Record }
+import ./stamps
 
 // Prints a circus poster for whoever kept a shared habit from going cold. Each line of FILE, or of
 // standard input, is a date and a name, such as "2024-03-01 Ada". With no data, it invents a crew.
@@ -18,12 +20,14 @@ data Options {
   color: Coloring = :auto,       // when to print in color
   seed: Int?,                    // which crew to invent, if there's no data
   rename: List<cli.AnyText>,     // read OLD's entries as if NEW had been written
-}
+  chat: Bool,                    // read a group chat, as a phone exports it
+  dates: stamps.Order?,          // whether a chat's dates have the day or the month first
+} where chat or dates is none, "--dates needs --chat"
 
 type Coloring = auto | always | off
 
 Options is cli.Cli {
-  file as "FILE", color as "--color", rename as "--rename OLD=NEW"
+  file as "FILE", color as "--color", dates as "--dates", rename as "--rename OLD=NEW"
 }
 
 Coloring is cli.Cli { off as "never" }
@@ -61,15 +65,30 @@ fn run(options: Options) {
   }
 
   renames = Renames.parse(options.rename.map(argument => argument.text()))
+  input = read_input(options.file)
   var design = Design { width: options.width, half_life: options.half_life }
-  crew = record.parse(read_input(options.file), renames) else {
+  if options.chat {
+    chat.Chat { record: crew, tally } =
+      chat.parse(input, chat.Settings { dates: options.dates, renames })
+    print_poster(crew, design, options.color)
+    Log.line(
+      "messages: {tally.messages}, notices: {tally.notices}, other lines: {tally.other_lines}"
+    )
+    return
+  }
+
+  crew = record.parse(input, renames) else {
     seed = options.seed else Random.below(10_000)
     design.invented_from = seed
     invent.crew(seed)
   }
 
+  print_poster(crew, design, options.color)
+}
+
+fn print_poster(take crew: Record, design: Design, coloring: Coloring) {
   lines = poster.draw(crew, design)
-  io.with_stdout(add => add(print.render(lines, color_support(options.color))))
+  io.with_stdout(add => add(print.render(lines, color_support(coloring))))
 }
 
 fn main() -> u8 {
@@ -77,6 +96,7 @@ fn main() -> u8 {
   run(options) catch e {
     return match e {
       record.BadLine(bad) => io.report(1, "{tool}: line {bad.number}: {bad.problem.message}")
+      chat.Refusal(refusal) => io.report(1, "{tool}: {refusal.message}")
       people.BadRename(bad) => io.report(2, "{tool}: {bad.message}")
       people.Unmatched(unmatched) => io.report(2, "{tool}: nobody is called {unmatched.name}")
       io.Error(reason) => io.report(2, "{tool}: {reason}")

@@ -116,3 +116,73 @@ test "a wrong rename is refused before the input, and one for nobody after it" w
     }
   })
 }
+
+fn chat_result(plain: Str, counts: Str) -> CommandResult {
+  CommandResult { exit_code: 0, stdout: poster_of(plain), stderr: "{counts}\n" }
+}
+
+test "a chat gets its plain record's poster, and a count of its lines" with scenarios {
+  with_tool(() => {
+    exported = """
+      02/03/2024, 09:00 - Messages and calls are end-to-end encrypted.
+      02/03/2024, 09:01 - Tom added Ann - plot 4
+      02/03/2024, 09:05 - Tom: who can come?
+      02/03/2024, 09:05 - Tom: <Media omitted>
+      03/03/2024, 18:30 - Ann - plot 4: my dates: these
+      2024-05-01 Ben
+
+      04/05/2024 at 10:00, or later
+      11/03/2024, 07:45 - Ruth:
+      is anybody there?
+      19/03/2024, 20:00 - Okafor, Ife: here
+      2024-03-21, 08:00 - Tom: me too
+      """
+    plain = """
+      2024-03-02 09:05 Tom
+      2024-03-02 09:05 Tom
+      2024-03-03 18:30 "Ann - plot 4"
+      2024-03-11 07:45 Ruth
+      2024-03-19 20:00 "Okafor, Ife"
+      2024-03-21 08:00 Tom
+      """
+    expect run_command("--chat", input: "{exported}\n")
+      == chat_result(plain, "messages: 6, notices: 2, other lines: 4")
+  })
+}
+
+test "--dates or a notice settles the order of day and month" with scenarios {
+  with_tool(() => {
+    exported = """
+      01.02.24 9:05 - Tom: hi
+      03.02.24 12:10 a.m. - Ann: late
+      08.02.24 12:10pm - Ruth: noon
+      12-02-2024 21:00 - Tom: bye
+      """
+    expect_refusal(run_command("--chat", input: exported), 1, "--dates")
+    expect run_command("--chat --dates mdy", input: exported) == chat_result(
+      "2024-01-02 9:05 Tom\n2024-03-02 0:10 Ann\n2024-08-02 12:10 Ruth\n2024-12-02 21:00 Tom",
+      "messages: 4, notices: 0, other lines: 0",
+    )
+    expect run_command("--chat", input: "{exported}\n13.02.24 8:00 - Ann left\n") == chat_result(
+      "2024-02-01 9:05 Tom\n2024-02-03 0:10 Ann\n2024-02-08 12:10 Ruth\n2024-02-12 21:00 Tom",
+      "messages: 4, notices: 1, other lines: 0",
+    )
+  })
+}
+
+test "a chat that's refused gets no poster, and no invented crew" with scenarios {
+  with_tool(() => {
+    mixed = """
+      01/02/2024, 10:00 - Tom: hi
+      13/02/2024, 10:00 - Ann: hi
+      and more
+      02/14/2024, 10:00 - Tom: hi
+      """
+    good = "13/02/2024, 10:00 - Tom: hi\n14/02/2024, 10:00 - Ann: hi\n"
+    expect_refusal(run_command("--chat", input: mixed), 1, "line 4")
+    expect_refusal(run_command("--chat --rename Tim=Tom", input: good), 2, "Tim")
+    expect_refusal(run_command("--chat --rename Tim=Tom --seed 1", input: ""), 1, "no messages")
+    expect run_command("--chat", has_terminal: true).exit_code == 1
+    expect_refusal(run_command("letters --dates dmy"), 2, "--dates needs --chat")
+  })
+}
