@@ -1,11 +1,15 @@
 // Reads a group chat, as a phone exports it, into a record.
 import ./chat_line { Line }
 import ./entries { Entry }
-import ./people { Renames }
+import ./people { Ignored, Renames }
 import ./record { BadLine, Record }
 import ./stamps { Order }
 
-pub data Settings { dates: Order? = none, renames: Renames = Renames() }
+pub data Settings {
+  dates: Order? = none,
+  ignored: Ignored = Ignored([]),
+  renames: Renames = Renames(),
+}
 
 pub data Tally { messages: Int, notices: Int, other_lines: Int }
 pub data Chat { record: Record, tally: Tally }
@@ -16,9 +20,12 @@ pub table Refusal | message: LogLine {
 }
 
 pub fn parse(input: [u8], settings: Settings = Settings {}) -> Chat {
-  (lines, orders) = read_lines(split_lines(input), settings.dates)
+  (written, orders) = read_lines(split_lines(input), settings.dates)
+  lines = written.map(line => after_ignoring(line, settings.ignored))
   found = entries_in(lines, settled_order(lines, orders))
   if found.is_empty() { fail Refusal.no_messages }
+
+  settings.ignored.check_matched(written.filter_map(line => line.sender()))
   crew = Record.of(settings.renames.apply(found)) else panic("there's a message")
   Chat { record: crew, tally: tally_of(lines) }
 }
@@ -51,6 +58,10 @@ fn read_lines(typed: [[u8]], given: Order?) -> (List<Line>, List<Order>) {
 // Says why a stamp ruled out the last order left.
 fn date_problem(stamp: stamps.Stamp) -> entries.Problem {
   if stamp.dmy is none and stamp.mdy is none { :bad_date } else { :other_order }
+}
+
+fn after_ignoring(line: Line, ignored: Ignored) -> Line {
+  if line is :message(stamp, sender) and ignored.has(sender) { :notice(stamp) } else { line }
 }
 
 // If two orders are left, either will do so long as they give every message the same date.

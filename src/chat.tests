@@ -54,3 +54,26 @@ test "the last line break doesn't begin another line" {
   (end, other_lines) = each(("", 0), ("\n", 0), ("\r\n", 0), ("\n\n", 1), ("\nmore", 1))
   expect parse("1/1/24 9:00 - Tom: hi{end}").tally == Tally { messages: 1, notices: 0, other_lines }
 }
+
+fn ignoring(names: [Text], renames: [Text] = []) -> Settings {
+  Settings { ignored: Ignored(names), renames: Renames.parse(renames) }
+}
+
+test "an ignored message can settle the order, but can't leave it unsettled" {
+  settling = on_dates(["1/2/24"]) + "13/2/24 9:00 - Group: hi"
+  expect parse(settling, ignoring(["Group"])).record == record_of("2024-02-01 Tom")
+  unsettled = on_dates(["3/3/24"]) + "1/2/24 9:00 - Group: hi"
+  expect parse(unsettled, ignoring(["Group", "GROUP"])).record == record_of("2024-03-03 Tom")
+}
+
+test "ignoring comes before renaming" {
+  chat = on_dates(["3/3/24"]) + "4/4/24 0:00 - Ann: hi"
+  expect parse(chat, ignoring(["Ann"], ["Tom=Ann"])).record == record_of("2024-03-03 Ann")
+  expect parse(chat, ignoring(["Ann"], ["Ann=Ben"])) fails people.Unmatched { name: "Ann" }
+  expect parse(chat, ignoring(["Ben"], ["Ann=Ben"])) fails people.Unmatched { name: "Ben" }
+}
+
+test "a name that matches nobody is reported only if the chat is otherwise good" {
+  expect parse(on_dates(["3/3/24"]), ignoring(["Tom", "Tim"])) fails Refusal.no_messages
+  expect parse(on_dates(["1/2/24"]), ignoring(["Tim"])) fails Refusal.unsettled_order
+}

@@ -13,6 +13,10 @@ pub fn Line.stamp(self) -> Stamp? {
   }
 }
 
+pub fn Line.sender(self) -> Text? {
+  if self is :message(_, sender) { sender } else { none }
+}
+
 pub fn read(bytes: [u8]) -> Line {
   unmarked = without_marks(bytes)
   line = without_line_end(unmarked)

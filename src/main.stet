@@ -5,7 +5,7 @@ import terminal
 import ./chat
 import ./furnace
 import ./invent
-import ./people { Renames }
+import ./people { Ignored, Renames }
 import ./poster { Design }
 import ./print
 import ./record { Record }
@@ -22,12 +22,19 @@ data Options {
   rename: List<cli.AnyText>,     // read OLD's entries as if NEW had been written
   chat: Bool,                    // read a group chat, as a phone exports it
   dates: stamps.Order?,          // whether a chat's dates have the day or the month first
-} where chat or dates is none, "--dates needs --chat"
+  ignore: List<cli.AnyText>,     // count this sender's messages in a chat as notices
+}
+  where chat or dates is none, "--dates needs --chat",
+    chat or ignore.is_empty(), "--ignore needs --chat"
 
 type Coloring = auto | always | off
 
 Options is cli.Cli {
-  file as "FILE", color as "--color", dates as "--dates", rename as "--rename OLD=NEW"
+  file as "FILE",
+  color as "--color",
+  dates as "--dates",
+  ignore as "--ignore NAME",
+  rename as "--rename OLD=NEW"
 }
 
 Coloring is cli.Cli { off as "never" }
@@ -68,8 +75,9 @@ fn run(options: Options) {
   input = read_input(options.file)
   var design = Design { width: options.width, half_life: options.half_life }
   if options.chat {
-    chat.Chat { record: crew, tally } =
-      chat.parse(input, chat.Settings { dates: options.dates, renames })
+    ignored = Ignored(options.ignore.map(name => name.text()))
+    settings = chat.Settings { dates: options.dates, ignored, renames }
+    chat.Chat { record: crew, tally } = chat.parse(input, settings)
     print_poster(crew, design, options.color)
     Log.line(
       "messages: {tally.messages}, notices: {tally.notices}, other lines: {tally.other_lines}"

@@ -186,3 +186,27 @@ test "a chat that's refused gets no poster, and no invented crew" with scenarios
     expect_refusal(run_command("letters --dates dmy"), 2, "--dates needs --chat")
   })
 }
+
+test "a phone's notices can be ignored, and its numbers given names" with scenarios {
+  with_tool(() => {
+    exported =
+      "\u{feff}[3/1/24, 12:00:00\u{202f}AM] Old Friends: \u{200e}Messages are encrypted.\r\n"
+        + "[3/1/24, 12:15:30\u{202f}AM] Tom: up late\r\n"
+        + "\u{200e}[3/2/24, 12:15:00\u{202f}PM] Ruth: \u{200e}image omitted\r\n"
+        + "[3/9/24, 6:30:05\u{202f}PM] \u{202a}+44\u{a0}7700\u{a0}900123\u{202c}: new phone\r\n"
+        + "[3/15/24, 9:00:00\u{202f}AM] Tom: hello\r\n"
+        + "[3/16/24, 11:59:59\u{202f}PM] Ann: night\r\n"
+    plain = """
+      2024-03-01 00:15:30 Tom
+      2024-03-02 12:15:00 Ruth
+      2024-03-09 18:30:05 Ruth
+      2024-03-15 09:00:00 Tom
+      2024-03-16 23:59:59 Ann
+      """
+    command = `--chat --ignore "old friends" --rename "+44 7700 900123=Ruth"`
+    expect run_command(command, input: exported)
+      == chat_result(plain, "messages: 5, notices: 1, other lines: 0")
+    expect_refusal(run_command("--chat --ignore Tim", input: exported), 2, "nobody is called Tim")
+    expect_refusal(run_command("letters --ignore Ada"), 2, "--ignore needs --chat")
+  })
+}

@@ -11,6 +11,19 @@ pub table BadRename | message: LogLine {
 // A name on the command line that is nobody's in the input.
 pub data Unmatched { name: Text }
 
+// The senders whose messages count as notices. Each name is kept under its key.
+pub type Ignored { by_key: Map<Text, Text> }
+
+pub fn Ignored.new(names: [Text]) -> Ignored {
+  Ignored { by_key: Map.of(names, name => (name_key(name), name)) }
+}
+
+pub fn Ignored.has(self, name: Str) -> Bool {
+  not @by_key.is_empty() and @by_key.has(name_key(name))
+}
+
+pub fn Ignored.check_matched(self, senders: [Text]) { check_all_matched(@by_key.values(), senders) }
+
 data Rename { old_name: Text, new_name: Text }
 
 // Each rename is kept under the key of its old name.
@@ -35,7 +48,7 @@ pub fn Renames.parse(arguments: [Text]) -> Renames {
 // Each entry is looked up once, by the name that was written, so renames don't chain.
 pub fn Renames.apply(self, take found: List<Entry>) -> List<Entry> {
   if @by_key.is_empty() { return found }
-  check_matched(@by_key.map((_, rename) => rename.old_name), found.map(entry => entry.name))
+  check_all_matched(@by_key.map((_, rename) => rename.old_name), found.map(entry => entry.name))
   found.map(entry => @renamed(entry))
 }
 
@@ -45,7 +58,7 @@ pub fn Renames.renamed(self, entry: Entry) -> Entry {
 }
 
 // Fails with the first of `wanted` that isn't one of the people in `written`.
-pub fn check_matched(wanted: [Text], written: [Text]) {
+fn check_all_matched(wanted: [Text], written: [Text]) {
   keys = Set.of(Set.of(written).map(name => name_key(name)))
   for name in wanted {
     if not keys.has(name_key(name)) { fail Unmatched { name } }
