@@ -63,12 +63,20 @@ fn read_input(file: cli.FileOrDash?) -> List<u8> {
 
 fn run(options: Options) {
   // A crew is invented only when there are no entries, and then, and only then, the poster is told.
-  claim before invent.crew(_) { record.parse returned none }
+  claim before invent.crew(_) { not options.chat and record.parse returned none }
   claim before poster.draw(_, told) { (told.invented_from is not none) == (invent.crew called) }
+
+  // What's parsed is the whole input.
+  claim before record.parse(parsed, _) { read_input returned parsed }
+  claim before chat.parse(parsed, _) { read_input returned parsed }
 
   // A record that was read is the one that's drawn.
   claim before poster.draw(drawn, _) {
-    any record.parse(_, _) returned read { read is none or read == drawn }
+    if options.chat {
+      any chat.parse(_, _) returned read { read.record == drawn }
+    } else {
+      any record.parse(_, _) returned read { read is none or read == drawn }
+    }
   }
 
   renames = Renames.parse(options.rename.map(argument => argument.text()))

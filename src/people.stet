@@ -28,6 +28,7 @@ data Rename { old_name: Text, new_name: Text }
 
 // Each rename is kept under the key of its old name.
 pub type Renames { by_key: Map<Text, Rename> }
+  claim every _, rename in @by_key { entries.is_safe(rename.new_name) }
 
 pub fn Renames.new() -> Renames { Renames { by_key: Map() } }
 
@@ -47,6 +48,12 @@ pub fn Renames.parse(arguments: [Text]) -> Renames {
 
 // Each entry is looked up once, by the name that was written, so renames don't chain.
 pub fn Renames.apply(self, take found: List<Entry>) -> List<Entry> {
+  claim succeeds == @all_match(found)
+  claim if succeeds { result == @applied_to(found) }
+  claim if succeeds and every entry in found { entries.is_safe(entry.name) } {
+    every entry in result { entries.is_safe(entry.name) }
+  }
+
   if @by_key.is_empty() { return found }
   check_all_matched(@by_key.map((_, rename) => rename.old_name), found.map(entry => entry.name))
   found.map(entry => @renamed(entry))
@@ -57,8 +64,23 @@ pub fn Renames.renamed(self, entry: Entry) -> Entry {
   Entry { ..entry, name: rename.new_name }
 }
 
+pub spec fn Renames.applied_to(self, found: [Entry]) -> [Entry] {
+  if @by_key.is_empty() { found } else { found.map(entry => @renamed(entry)) }
+}
+
+// Every old name is somebody's.
+pub spec fn Renames.all_match(self, found: [Entry]) -> Bool {
+  every _, rename in @by_key {
+    any entry in found { name_key(entry.name) == name_key(rename.old_name) }
+  }
+}
+
 // Fails with the first of `wanted` that isn't one of the people in `written`.
 fn check_all_matched(wanted: [Text], written: [Text]) {
+  claim succeeds == every name in wanted {
+    any other in written { name_key(other) == name_key(name) }
+  }
+
   keys = Set.of(Set.of(written).map(name => name_key(name)))
   for name in wanted {
     if not keys.has(name_key(name)) { fail Unmatched { name } }

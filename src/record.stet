@@ -29,9 +29,12 @@ pub fn parse(input: [u8], renames: Renames = Renames()) -> Record? {
   spec lines = input.parts('\n')
 
   // Every line is read, and each that isn't skipped becomes one push by the right person.
-  claim if succeeds { all_can_be_read(lines) }
+  claim succeeds == (all_can_be_read(lines) and renames.all_match(entries_in(lines)))
   claim if succeeds { (result is none) == entries_in(lines).is_empty() }
-  claim if succeeds and result is some(record) { record.is_made_from(entries_in(lines)) }
+  claim if succeeds and result is some(record) {
+    record.is_made_from(renames.applied_to(entries_in(lines)))
+  }
+
   claim if succeeds and result is some(record) {
     every name in record.names { entries.is_safe(name) }
   }

@@ -2,14 +2,16 @@
 part of record
 
 // The same lines in any order are refused alike, or give the very same record.
-pub proof fn order_of_lines_is_ignored(a: [u8], b: [u8]) {
+pub proof fn order_of_lines_is_ignored(a: [u8], b: [u8], renames: Renames) {
   require is_permutation(a.parts('\n'), b.parts('\n'))
-  claim if parse(a) fails BadLine { .. } { not (parse(b) succeeds) }
-  claim if parse(a) returns first and parse(b) returns second { first == second }
+  claim if parse(a, renames) fails _ { not (parse(b, renames) succeeds) }
+  claim if parse(a, renames) returns first and parse(b, renames) returns second { first == second }
 
+  (in_a, in_b) = (entries_in(a.parts('\n')), entries_in(b.parts('\n')))
   same_entries(a.parts('\n'), b.parts('\n'))
-  if parse(a) returns some(x) and parse(b) returns some(y) {
-    same_record(x, entries_in(a.parts('\n')), y, entries_in(b.parts('\n')))
+  permutation_map(in_a, in_b, entry => renames.renamed(entry))
+  if parse(a, renames) returns some(x) and parse(b, renames) returns some(y) {
+    same_record(x, renames.applied_to(in_a), y, renames.applied_to(in_b))
   }
 }
 
