@@ -18,6 +18,8 @@ pub fn Line.sender(self) -> Text? {
 }
 
 pub fn read(bytes: [u8]) -> Line {
+  claim if succeeds and result is :message(_, sender) { entries.is_safe(sender) }
+
   unmarked = without_marks(bytes)
   line = without_line_end(unmarked)
   if hides_a_stamp(line) { fail Problem.stray_return }

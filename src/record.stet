@@ -65,7 +65,7 @@ spec fn all_can_be_read(lines: [[u8]]) -> Bool {
   every line in lines { entries.read_line(line) succeeds }
 }
 
-spec fn entries_in(lines: [[u8]]) -> [Entry] { lines.flat_map(line => entries_on(line)) }
+pub spec fn entries_in(lines: [[u8]]) -> [Entry] { lines.flat_map(line => entries_on(line)) }
 
 spec fn entries_on(line: [u8]) -> [Entry] {
   if entries.read_line(line) returns some(entry) { [entry] } else { [] }
@@ -76,6 +76,11 @@ pub fn Record.of(found: [Entry]) -> Record? {
   claim (result is none) == found.is_empty()
   claim if result is some(record) { record.pushes.size == found.size }
   claim if result is some(record) { record.is_made_from(found) }
+  claim if result is some(record) {
+    every name in record.names {
+      any entry in found { entry.name == name }
+    }
+  }
 
   if found.is_empty() { return none }
   spellings = spellings_in(found)
@@ -100,7 +105,7 @@ pub fn Record.of(found: [Entry]) -> Record? {
 
 // Each entry is one push, with its moment and its date, by the person whose name it has. The
 // crew is those people and no others, each under their usual spelling.
-spec fn Record.is_made_from(self, found: [Entry]) -> Bool {
+pub spec fn Record.is_made_from(self, found: [Entry]) -> Bool {
   is_permutation(
     @pushes.map(push => deed_of(@names, push)),
     found.map(entry => (entry.at, entry.date, key_of(entry.name))),

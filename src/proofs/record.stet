@@ -34,7 +34,7 @@ proof fn same_entries(a: [[u8]], b: [[u8]]) {
 }
 
 // Only one record is made from given entries: they settle its names, and then its pushes.
-proof fn same_record(x: Record, a: [Entry], y: Record, b: [Entry]) {
+pub proof fn same_record(x: Record, a: [Entry], y: Record, b: [Entry]) {
   require is_permutation(a, b), x.is_made_from(a), y.is_made_from(b)
   claim x == y
 
