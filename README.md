@@ -8,6 +8,7 @@ whoever the fire most depended on, who may have written only three times.
     tmp/main examples/cousins.txt
     tmp/main                                # with no data, it invents a crew
     git log --format='%ai %an' | tr -d , | tmp/main
+    tmp/main --chat chat.txt --ignore "Old Friends" --rename "+44 7700 900123=Ruth"
 
 | Option | |
 |-|-|
@@ -15,6 +16,10 @@ whoever the fire most depended on, who may have written only three times.
 | `--width 120` | The poster's width, from 60 to 500 columns. It's 80 by default. |
 | `--color always` | Or `never`. By default there's color on a terminal, unless `NO_COLOR` is set. |
 | `--seed 3` | Which crew to invent. An invented poster prints its seed. |
+| `--chat` | Reads a group chat, as a phone exports it. |
+| `--dates dmy` | Or `mdy`. Whether a chat's dates have the day or the month first. |
+| `--ignore NAME` | Counts that sender's messages in a chat as notices. It can be repeated. |
+| `--rename "OLD=NEW"` | Reads OLD's entries as if NEW had been written. It can be repeated. |
 
 ## The record
 Each line is one entry, with a date and a name in either order. The lines can be in any order.
@@ -27,6 +32,7 @@ Each line is one entry, with a date and a name in either order. The lines can be
 
 Write a time by the 24-hour clock, just after its date, with an offset and not a zone's name. Put a
 name in quotation marks if it has a comma or a dash between spaces, or looks like part of a time.
+A hyphen or a long dash between the date and the name, or after both, is dropped.
 
 Names are one person if they differ only in case, spacing, a curly apostrophe, or a common invisible
 character such as a zero-width space. The poster shows the commonest spelling.
@@ -41,6 +47,38 @@ Some lines may not be read as you meant them:
   between the date and the name becomes part of the name.
 - A heading doesn't choose columns, so `Fri,2024-03-01,Ada` goes to Fri.
 - Each line of a CSV note that has several is read by itself, and one with a date may be an entry.
+
+## A group chat
+With `--chat`, each message is one push. A stamped line begins in one of two ways:
+
+    12/03/2024, 18:30 - Tom: hi
+    [3/12/24, 6:30:05 PM] Tom: hi
+
+The date may also be joined by `.` or `-`, or be like `2024-03-12`. The comma, the seconds and the am
+or pm are optional, and times count as UTC. The sender is everything up to the first colon that has a
+space after it or ends the line. A stamped line with no such colon is a notice, and earns nothing.
+Any other line continues the one above, and only blank lines may come before the first stamp.
+
+One order of day and month holds for the whole chat: the one from `--dates`, or else the one in which
+every stamp's date exists. If both work and they disagree on a message, you're asked for `--dates`.
+
+With the poster, standard error gets a line such as `messages: 8, notices: 2, other lines: 3`. A bad
+line, an unsettled order or a chat with no messages gives exit code 1, and no crew is ever invented.
+
+Some lines may not be read as they were meant:
+- A stamped line that was pasted into a message, on a line of its own, passes for another message.
+  Its date counts in settling the order, and an impossible one stops the poster.
+- A notice with a colon passes for a message too. `Tom changed the subject to "Plot: 4"` goes to
+  `Tom changed the subject to "Plot`, and some phones put their notices under the group's name.
+  `--ignore` is the way out.
+- A stamp of any other shape is taken for a continuing line, so look at the counts.
+- Lines end with LF or CR LF. A bare carriage return with a stamp after it is refused.
+
+## Ignoring and renaming
+`--rename` gives a phone number a name, or makes two names one person, in a chat or a plain record.
+It's split at its first `=`. Renames don't chain, so two people can swap, and `--ignore` applies
+before them. Both match spellings as the bill does. A name that matches nobody, or one person renamed
+twice, gives exit code 2.
 
 ## The billing
 Every entry adds the same heat, which halves with each half-life. The furnace is cold while it has
@@ -60,14 +98,17 @@ minute, and equal figures share a place on the bill.
 
 | What's proved | Where the proof stops |
 |-|-|
-| A line is skipped only if it's blank, a comment, or a heading with no date. Every other line becomes one push, or else the first line that can't be read is named. | Recognizing a heading, finding a line's date, time and name, and accepting every good line are only tested. |
-| Each push has the moment and date that were read, and goes to the person whose name was read. Each person is listed once, by their commonest spelling. | Which spellings are one person is only tested. |
-| The same lines in any order give the same record, or are refused in every order. | The poster is drawn from that record and the options alone. |
+| In a plain record, a line is skipped only if it's blank, a comment, or a heading with no date. Every other line becomes one push, or else the first line that can't be read is named. | Recognizing a heading, finding a line's date, time and name, and accepting every good line are only tested. |
+| Each push has the moment and date that were read, and goes to the person whose name was read, after renaming. Each person is listed once, by their commonest spelling. | Which spellings are one person, and what a rename makes of a name, are only tested. |
+| A plain record's lines in any order give the same record, or are refused in every order. | The poster is drawn from that record and the options alone. |
+| Each line of a chat that's accepted is counted once, as a message, a notice or another line, and there's one push for each message. A line that's named is the first bad one. | Splitting a chat into lines, reading a line's stamp and sender, who is ignored, and printing the counts are only tested. |
+| A chat's order of day and month is never guessed. It's accepted only if an order works, and every order that works gives the same record. An order works if every stamp's date exists in it, and `--dates` didn't give the other. | That a chat with no bad line is refused only for the reasons above is only tested. |
+| A chat that's accepted gives the very same record as a plain one with the same moments, dates and spellings, after ignoring and renaming. | That nothing after a sender's colon or on a continuing line matters is only tested. |
 | The bill has everyone in the record once, with the figure that was worked out for them and their true count of pushes. Nobody with a smaller figure is placed higher or given a bigger size of letter, a tie shares its place and size, and only the highest figure gets the bill's biggest size. | Working out the figures, and printing the bill, are only tested. |
 | A fitted half-life is the shortest round one at which the furnace counts as warm enough, unless the record is of one moment. That's judged with the longest silence cut to the second longest, and no other changed. The figures are worked out from the true record. | The cold time, the four-fifths test and the list of round half-lives are only tested. So is that a still longer silence gives the same half-life. |
 | The longest solo is a true solo, and the narrowest rescue found the least warmth and names all who pushed then. Of equals, each is the earliest. | The warmth that each moment found is only tested, and so is the wording. The rescue's proof supposes that no warmth is NaN. |
-| No name that's read has a control character, or a mark that turns text around. | That no name breaks the frame is only tested. |
-| A crew is invented only if the input has no entries, or is a terminal that wasn't named. The poster is told that its crew is invented just when it is. | Passing on the whole input, printing the notice, and calling the furnace imagined, are only tested. |
+| No name that's read, from a record, a chat or a rename, has a control character, or a mark that turns text around. | That no name breaks the frame is only tested. |
+| A crew is invented only if the input has no entries, or is a terminal that wasn't named, and never with `--chat`. The poster is told that its crew is invented just when it is. | Passing on the whole input, printing the notice, and calling the furnace imagined, are only tested. |
 
 **Checked on every run:** no figure is below nothing, and no row is wider than the frame. The
 program would stop rather than print either.
@@ -76,6 +117,8 @@ program would stop rather than print either.
 - Lines in each form above, with several spellings, offsets and notes, are read as they were meant.
   Some thirty other ways of writing a time are read rightly or refused. A note after a dash changes
   nothing, whatever it says.
+- Chats from three kinds of phone, in either order, with a sender ignored and another renamed, give
+  their plain record and the right counts, or are refused for the right reason.
 - The figures use floating point, and agree with separate plain models to a millisecond. The fitted
   half-life, the feats and the heat band's peaks are compared with a model too.
 - The printed poster is read back, for crews of up to 22 and one of 120. Its bill has everyone once,
@@ -84,4 +127,4 @@ program would stop rather than print either.
   and strokes. Lanes whose labels would read the same have whole names above them instead.
 
 A million entries by twenty people take about a second and a half, and by thirty thousand people
-about three seconds.
+about three seconds. A chat of a million messages takes about three seconds too.
