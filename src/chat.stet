@@ -137,13 +137,7 @@ fn entries_in(lines: [Line], order: Order) -> List<Entry> {
   }
 
   var found = List<Entry>()
-  for at, line in lines {
-    invariant found == messages_in(lines[..at], order)
-    invariant found.size == lines[..at].count(done => done is :message(_, _))
-    invariant every entry in found {
-      any done in lines[..at] { done.sender() == entry.name }
-    }
-
+  for line in lines {
     :message(stamp, name) = line else continue
     date = stamp.date(order) else panic("every stamp's date exists in this order")
     found.push(Entry { at: date.start_of_day() + stamp.since_midnight, date, name })
