@@ -1,12 +1,10 @@
 # Notes
 
 ## Open questions about the spec
-- **Should a chat be refused when a bare carriage return has a stamp after it?** It is, even after a
-  name's colon, where rule 12 says that nothing matters. Otherwise a chat whose lines end with CR
-  would pass as one message and lose the rest, against rule 4.
-- **Is a long dash a list's bullet?** "- 2024-03-01: Ben" is refused, but with an en dash or an em
-  dash it goes to somebody called "–". The hyphen there is refused and not dropped, so the rule about
-  dropped dashes doesn't cover it.
+- **What should `--top N` do when the Nth person ties with the next?** It names the whole tie, and so
+  more than N people. Stopping at the Nth, as was asked, would break rule 2 (a tie shares its billing),
+  and at the top of the bill rule 3, with the alphabet choosing who is left out. The cost is that a
+  tie for last place, such as everyone at 0 minutes, is named in full once N reaches into it.
 
 ## Rules that must always hold
 1. My figure is how much longer the furnace would have stood cold with my entries gone and nothing
@@ -24,7 +22,11 @@
 10. A chat's poster is exactly that of a plain record of the same moments and people, after ignoring
     and renaming.
 11. Every line of my chat is counted once, and the order of day and month is never guessed.
-12. What I say after my name's colon, or on continuing lines, never changes the poster.
+12. What I say after my name's colon, or on continuing lines, never changes the poster. The one
+    exception is a bare carriage return with a stamp after it, which is refused.
+13. `--top` never changes anyone's figure, or anything that the poster says outside the bill.
+14. Those named on the bill and the others add up to the whole crew, and their pushes add up to all
+    the pushes.
 
 ## Other rules
 - The steady rate is a half-life. Unless `--half-life` gives it, it's fitted once, and never refitted
@@ -46,7 +48,7 @@
   that's set apart from it is refused, and so is a name with a date or a time in it. A name that only
   looks like one of these, such as EST, needs quotation marks.
 - Only a note may follow a quoted name, or a date that comes after its name. So "Fri 2024-03-01 Ada"
-  is refused. So is a line that begins with a list's bullet.
+  is refused. So is a line that begins with a list's bullet: `-`, `–`, `—`, `*`, `+` or `•`.
 - After a name that follows its date, a hyphen, en dash or em dash with an ordinary space on each side
   begins a note, which may be empty. A dash without those spaces stays in the name. So does one inside
   straight quotation marks, whether they're around the whole name or some of its words, as in
@@ -82,8 +84,8 @@
 - The heat band shows each column's peak, as the time that the fire could then have lasted unaided.
 - If anyone has more than twelve pushes in one column, every stroke stands for up to several pushes,
   and the key says how many. There are twelve colors, and a larger crew repeats them.
-- Every person has a lane and a place on the bill. The picture has as many of them as fit, from the
-  top of the bill.
+- Every person has a lane, and is named on the bill unless `--top` sums them up. The picture has as
+  many of them as fit, from the top of the whole bill.
 - A lane's label is its name, cut to ten columns. Labels that would read the same are left blank, and
   each whole name is just above its lane, in its color, from the labels' first column, and wrapped at
   the chart's width. A curly apostrophe or an ignored character doesn't tell labels apart, but case
@@ -122,3 +124,13 @@
   as one of that person's spellings. It can't be empty or unsafe, or have a line break.
 - Renames don't chain. Two with the same person as OLD are refused, even if they agree.
 - With no data, a rename matches nobody, so it's refused and no crew is invented.
+
+### Naming only the first few
+- `--top N` names the first N people, after ignoring and renaming, and anyone who ties with the Nth.
+  They keep their order, lettering and captions.
+- One empty row follows, and then a line that's centered, wrapped and colored like a supporting
+  caption: "and 34 others, with 3,186 pushes of air between them", or "and 1 other, with 1 push of
+  air". If nobody is left to sum up, the poster is as it is without the option.
+- ABLY SUPPORTED BY and its empty rows are left out when nobody is named under it.
+- N is a whole number from 1 up, however large, and may have a plus sign, as `--width` may. Anything
+  else gives exit code 2, before the input is read.
