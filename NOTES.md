@@ -48,7 +48,7 @@
   that's set apart from it is refused, and so is a name with a date or a time in it. A name that only
   looks like one of these, such as EST, needs quotation marks.
 - Only a note may follow a quoted name, or a date that comes after its name. So "Fri 2024-03-01 Ada"
-  is refused. So is a line that begins with a list's bullet: `-`, `–`, `—`, `*`, `+` or `•`.
+  is refused. So is a line with only a list's bullet before its date: `-`, `–`, `—`, `*`, `+` or `•`.
 - After a name that follows its date, a hyphen, en dash or em dash with an ordinary space on each side
   begins a note, which may be empty. A dash without those spaces stays in the name. So does one inside
   straight quotation marks, whether they're around the whole name or some of its words, as in

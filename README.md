@@ -32,7 +32,8 @@ Each line is one entry, with a date and a name in either order. The lines can be
 
 Write a time by the 24-hour clock, just after its date, with an offset and not a zone's name. Put a
 name in quotation marks if it has a comma or a dash between spaces, or looks like part of a time.
-A hyphen or a long dash between the date and the name, or after both, is dropped.
+A hyphen or a long dash between the date and the name, or after both, is dropped. One that comes
+before the date as a list's bullet, as in `– 2024-03-01: Ben`, is refused.
 
 Names are one person if they differ only in case, spacing, a curly apostrophe, or a common invisible
 character such as a zero-width space. The poster shows the commonest spelling.

@@ -86,9 +86,8 @@ fn read_date_first(after: Str) -> (Duration, Text) {
 // In "Fri 2024-03-01 Ada" or "- 2024-03-01: Ada", what comes first isn't the name.
 fn read_name_first(before: Str, after: Str) -> (Duration, Text) {
   (since_midnight, rest) = read_time(after.cut_text(": ").0, is_name_next: false)
-  if not is_field_end(rest.trim_prefix("\"")) or before.trim() is "-" | "*" | "+" | "•" {
-    fail Problem.stray_words
-  }
+  is_bullet = before.trim() is "-" | "–" | "—" | "*" | "+" | "•"
+  if is_bullet or not is_field_end(rest.trim_prefix("\"")) { fail Problem.stray_words }
 
   (since_midnight, read_name(before_note(before.trim_suffix(" \""))))
 }

@@ -130,6 +130,12 @@ test "words that are neither the name nor a note aren't dropped" {
   expect parse(line) fails :stray_words
 }
 
+test "a long dash is refused as a bullet, just as a hyphen is" {
+  bullet = "{each("", "  ", "\u{feff}")}{each("-", "–", "—")}{each(" ", "  ", "\t")}"
+  rest = each(": Ben", " 9:30: Ben", ", Ben", "\tBen", " Ben", "")
+  expect read_line("{bullet}2024-03-01{rest}") fails :stray_words
+}
+
 expect parse(each(`Ben "2024-03-01"`, `"Ben" "2024-03-01"`, `"Ben" - 2024-03-01`)).name == "Ben"
 
 expect read("Ben 2024-03-01 9:30: {each("+10 points", "am here")}")

@@ -105,6 +105,13 @@ fn expect_refusal(result: CommandResult, exit_code: Int, reason: Str) {
   expect result.exit_code == exit_code and result.stdout == "" and result.stderr.contains(reason)
 }
 
+test "a line with a dash for a bullet is named" with scenarios {
+  with_tool(() => {
+    listed = "2024-02-28 Ada\n{each("-", "–", "—")} 2024-03-01: Ben\n"
+    expect_refusal(run_command("", input: listed), 1, "line 2")
+  })
+}
+
 test "a wrong rename is refused before the input, and one for nobody after it" with scenarios {
   with_tool(() => {
     expect_refusal(run_command("--rename Ada", input: "bad"), 2, "OLD=NEW")
