@@ -74,14 +74,36 @@ fn biggest_for_tie(acts: [Act], most: Letters) -> Letters {
 // One place on the bill, which people with the same figure share.
 pub data Place { people: List<Person>, minutes: Int, letters: Letters }
 
-pub fn Bill.places(self) -> List<Place> {
+// How many people to name on the bill.
+pub type Top = Int where it >= 1
+
+// The places that are named, and the people below them, who are only summed up.
+pub data Lineup { places: List<Place>, others: List<Person> }
+
+// With no `top`, everyone is named.
+pub fn Bill.lineup(self, top: Top?) -> Lineup {
+  named = if top is some(wanted) { @count_with_ties(wanted) } else { @acts.size }
+  Lineup { places: @places(named), others: @acts[named..].map(act => act.who) }
+}
+
+// A tie shares its billing, so whoever ties with the last of the top is named too.
+fn Bill.count_with_ties(self, top: Top) -> Size {
+  var count = min(top, @acts.size)
+  while count < @acts.size and @acts[count].minutes == @acts[top - 1].minutes { count += 1 }
+  count
+}
+
+// The places of the first `count` people.
+fn Bill.places(self, count: Size) -> List<Place> {
+  require count <= @acts.size
+
   // The places are the bill again, in the same order, with each tie gathered into one.
-  claim credits_in(result) == @credits(@acts.size)
+  claim credits_in(result) == @credits(count)
   claim every place in result { not place.people.is_empty() }
   claim every at in 1..result.size { result[at - 1].minutes > result[at].minutes }
 
   var places = List<Place>()
-  for at, act in @acts {
+  for at, act in @acts[..count] {
     invariant credits_in(places) == @credits(at)
     invariant (at == 0) == places.is_empty()
     invariant if places.last() is some(last) {

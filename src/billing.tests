@@ -7,8 +7,8 @@ fn bill_of(crew: [(Int, Letters)]) -> Bill {
   }))
 }
 
-fn summary(crew: [(Int, Letters)]) -> Text {
-  bill_of(crew).places().map(place => "{place.people} {place.letters.name}").join(", ")
+fn summary(crew: [(Int, Letters)], top: Top? = none) -> Text {
+  bill_of(crew).lineup(top).places.map(place => "{place.people} {place.letters.name}").join(", ")
 }
 
 test "the letters step down the bill" {
@@ -26,12 +26,26 @@ test "a tie shares a place, in letters that fit them all" {
   expect summary([(0, :giant), (0, :giant), (0, :giant), (0, :giant)]) == "[0, 1, 2, 3] capitals"
 }
 
+test "the first few keep their order and letters, and the rest are the others" {
+  crew: List<(Int, Letters)> = [(1, :giant), (5, :giant), (3, :giant), (4, :giant)]
+  expect summary(crew, 2) == "[1] giant, [3] medium" and bill_of(crew).lineup(2).others == [2, 0]
+  expect bill_of(crew).lineup(each(4, 5, Int.max_value())) == bill_of(crew).lineup(none)
+  expect bill_of(crew).lineup(none).others.is_empty()
+}
+
+test "a tie is named whole or not at all" {
+  crew: List<(Int, Letters)> = [9, 9, 5, 5, 5, 0, 0].map(minutes => (minutes, Letters.giant))
+  expect summary(crew, each(1, 2)) == "[0, 1] giant"
+  expect summary(crew, each(3, 4, 5)) == "[0, 1] giant, [2, 3, 4] medium"
+  expect bill_of(crew).lineup(3).others == [5, 6] and bill_of(crew).lineup(6).others.is_empty()
+}
+
 type Figure = Int where 0 <= it <= 5
 
 test "everyone has one place, with their own figure, in letters that fit" (
   crew: List<(Figure, Letters)>,
 ) {
-  places = bill_of(crew.map(((minutes, fit)) => (Int(minutes), fit))).places()
+  places = bill_of(crew.map(((minutes, fit)) => (Int(minutes), fit))).lineup(none).places
   expect places.flat_map(place => place.people).sorted() == List.filled_by(crew.size, who => who)
   for at, place in places {
     expect at == 0 or place.minutes < places[at - 1].minutes

@@ -1,14 +1,15 @@
 // The bill as it's printed: each place's names in their lettering, with the figure below.
 import unicode
-import ./billing { Place }
+import ./billing { Place, Top }
 import ./frame
 import ./lettering
 import ./print { Ink, Line, bold, span }
+import ./record { Person }
 import ./show { Show }
 import ./wording
 
-pub fn draw(show: Show, width: Int) -> List<Line> {
-  places = show.bill.places()
+pub fn draw(show: Show, top: Top?, width: Int) -> List<Line> {
+  billing.Lineup { places, others } = show.bill.lineup(top)
   var lines = top_of_the_bill(show, places[0], width)
   for at, place in places[1..] {
     if at == 0 {
@@ -20,6 +21,7 @@ pub fn draw(show: Show, width: Int) -> List<Line> {
     lines.extend(supporting(show, place, width))
   }
 
+  if not others.is_empty() { lines.extend([Line()] + summed_up(show, others, width)) }
   lines
 }
 
@@ -38,13 +40,12 @@ fn top_of_the_bill(show: Show, place: Place, width: Int) -> List<Line> {
     + names
     + print.paragraph("Without {whom}, the furnace would have stood cold", :cream, width)
     + [frame.ribbon(figure)]
-    + print.paragraph(effort(show, place), :brass, width)
+    + print.paragraph(effort(show, place.people), :brass, width)
 }
 
-fn effort(show: Show, place: Place) -> Text {
-  counts = place.people.map(who => show.tallies[who].pushes)
-  if counts is [pushes] { return "with {wording.pushes(pushes)} of air" }
-  "with {wording.pushes(counts.sum())} of air between them"
+fn effort(show: Show, people: [Person]) -> Text {
+  pushes = wording.pushes(show.pushes_by(people))
+  if people.size == 1 { "with {pushes} of air" } else { "with {pushes} of air between them" }
 }
 
 fn supporting(show: Show, place: Place, width: Int) -> List<Line> {
@@ -57,6 +58,11 @@ fn supporting(show: Show, place: Place, width: Int) -> List<Line> {
   if place.letters is :plain { return captions }
   ink = if place.letters is :medium { Ink.cream } else { :gold }
   (drawn_names(show, place, ink, width) else capitals(show.names(place.people), width)) + captions
+}
+
+fn summed_up(show: Show, others: [Person], width: Int) -> List<Line> {
+  count = wording.counted(others.size, "other", "others")
+  print.paragraph("and {count}, {effort(show, others)}", :cream, width)
 }
 
 // Returns none if the place is billed in ordinary type.

@@ -57,6 +57,16 @@ pub fn places(found: [Entry], half_life: Duration) -> List<List<Credit>> {
   ranked.chunks_by(credit => credit.minutes).map(tie => tie.list())
 }
 
+// A person is summed up if `top` people or more have a bigger figure, and is otherwise named.
+pub fn named_and_others(bill: [List<Credit>], top: Int?) -> (List<List<Credit>>, List<Credit>) {
+  everyone = bill.flat_map(tie => tie)
+  others = everyone.filter(credit => {
+    top is some(count) and everyone.count(other => other.minutes > credit.minutes) >= count
+  })
+
+  (bill.filter(tie => not others.has(tie[0])), others)
+}
+
 // The heat that the pushes of one moment find.
 fn heat_before(found: [Entry], now: Moment, half_life: Duration) -> F64 {
   heat(found.filter(entry => entry.at < now), now, half_life)

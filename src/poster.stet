@@ -1,5 +1,5 @@
 // Lays out the whole poster.
-import ./billing { Letters }
+import ./billing { Letters, Top }
 import ./chart
 import ./frame
 import ./furnace { HalfLife }
@@ -18,6 +18,7 @@ pub data Design {
   width: Width = 80,
   half_life: HalfLife? = none,
   invented_from: Int? = none,  // the seed, if the crew was made up
+  top: Top? = none,            // how many to name on the bill, if not everyone
 }
 
 pub fn draw(take record: Record, design: Design) -> List<Line> {
@@ -26,7 +27,7 @@ pub fn draw(take record: Record, design: Design) -> List<Line> {
   show = Show(record, design.half_life, name => lettering.fits(name, width))
   sections = [
     masthead(show, width) + provenance(design, width),
-    headlines.draw(show, width),
+    headlines.draw(show, design.top, width),
     stage(show, width),
     small_print.draw(show, width),
   ]

@@ -153,3 +153,18 @@ test "a headliner called ^_^ gets the plaque, and not one giant underscore" {
   poster = rescue_by("^_^")
   expect poster.contains("██    ^ _ ^    ██") and find_drawn(poster, "Chatty", :medium) is none
 }
+
+test "a tie for the top of the bill isn't split to name only one" {
+  lines = "2024-01-01 Ben\n2024-01-01 Ada\n2024-02-01 Cy"
+  poster = plain(record_of(lines), Design { half_life: 24h, top: 1 })
+  expect poster == plain(record_of(lines), Design { half_life: 24h, top: 2 })
+  expect poster.contains("Without any one of Ada and Ben,") and not poster.contains("SUPPORTED")
+  expect poster.contains("  and 1 other, with 1 push of air  ")
+}
+
+test "the others' numbers have commas, and their line wraps like a caption" {
+  crowd = List.filled_by(1000, at => "2024-02-01 P{at}\n".repeat(3)).join("")
+  poster = plain(record_of("2024-01-01 Ada\n{crowd}"), Design { width: 60, top: 1 })
+  expect poster.contains("║  and 1,000 others, with 3,000 pushes of air between  ║")
+  expect poster.contains("║                         them                         ║")
+}

@@ -1,7 +1,7 @@
 // Reads the printed poster back, as a person would, and compares what it says with the model.
 import random
 import unicode
-import ./billing { Letters }
+import ./billing { Letters, Top }
 import ./entries { Entry }
 import ./lettering
 import ./model { Credit }
@@ -59,13 +59,23 @@ fn caption(credit: Credit) -> Text {
   "{figure} more cold without {credit.name} ({wording.pushes(credit.pushes)})"
 }
 
+fn last_line(others: [Credit]) -> Text {
+  pushes = wording.pushes(others.sum(credit => credit.pushes))
+  match others.size {
+    0 => ""
+    1 => "and 1 other, with {pushes} of air"
+    else => "and {others.size} others, with {pushes} of air between them"
+  }
+}
+
 // Accounts for every character from the title to the picture.
-fn expect_true_bill(found: [Entry], half_life: Duration, width: Width) {
-  places = model.places(found, half_life)
-  rows = rows_of(found, Design { width, half_life })[5..]
+fn expect_true_bill(found: [Entry], half_life: Duration, width: Width, top: Top? = none) {
+  everyone = model.places(found, half_life)
+  (places, others) = model.named_and_others(everyone, top)
+  rows = rows_of(found, Design { width, half_life, top })[5..]
   (title, below) =
     cut_at(without(squeezed(rows.join("")), ["─"]), "AT AN IMAGINED FURNACE IN ANCIENT AKSUM")
-  crew = places.sum(tie => tie.size)
+  crew = everyone.sum(tie => tie.size)
   expect below.starts_with(squeezed("{wording.pushes(found.size)} of air by a crew of {crew},"))
 
   heading = if places[0].size == 1 {
@@ -85,7 +95,7 @@ fn expect_true_bill(found: [Entry], half_life: Duration, width: Width) {
     rest = after
   }
 
-  expect rest == ""
+  expect rest == squeezed(last_line(others))
   expect sizes.reversed().is_sorted() and sizes[1..].all(size => size < sizes[0])
 
   // The title is in ordinary type, or else in drawn letters that are smaller than the headliner's.
@@ -128,6 +138,16 @@ test "so does a bill of 120 places" {
     + List.filled_by(120, at => samples.entry("P{at}", 24h * 30 * at + 7m * at))
   expect model.places(found, 12h).size == 120
   expect_true_bill(found, 12h, 80)
+}
+
+test "a shortened bill names the first few just as before, and sums up the rest" (
+  size: CrewSize,
+  seed: Int,
+  hours: Hours,
+  width: Width,
+  top: CrewSize,
+) {
+  expect_true_bill(crew_of(size, seed), 1h * hours, width, top)
 }
 
 // Generated widths seldom land where a name only just fits its letters.
@@ -205,4 +225,39 @@ test "a person's robe, name and strokes are all one color, which is theirs alone
     worn = picture.flat_map(row => row[middle].codes).filter(code => crew_codes.has(code))
     expect Set.of(worn).keys() == [color]
   }
+}
+
+// The rows inside the frame, in color. The lights beside them have to alternate.
+fn lit_rows(found: [Entry], design: Design) -> List<List<Cell>> {
+  all = print.render(poster.draw(record_with(found), design), :ansi256).lines()
+  rows = all[3..all.size - 3].map(line => cells_of(line))
+  for at, row in rows {
+    side = if at % 2 == 0 { "║●║" } else { "║ ║" }
+    expect text_of(row.first_items(3)) == side and text_of(row.last_items(3)) == side
+  }
+
+  rows.map(row => row[3..row.size - 3].list())
+}
+
+fn row_with(rows: [List<Cell>], words: [Text]) -> Int? {
+  rows.find_where(row => words.all(word => text_of(row).contains(word)))
+}
+
+test "shortening the bill only swaps its last rows for an empty one and the others" (
+  size: CrewSize,
+  seed: Int,
+  top: CrewSize,
+) {
+  found = crew_of(size, seed)
+  (whole, short) = (lit_rows(found, Design {}), lit_rows(found, Design { top }))
+  others = row_with(short, ["other", "of air"]) else {
+    expect short == whole
+    return
+  }
+
+  gap = (row_with(whole, ["AT THE BELLOWS"]) else panic("there's a picture")) - 1
+  expect short == whole[..others - 1] + [whole[gap], short[others]] + whole[gap..]
+  expect text_of(short[others - 2]).contains("push")
+  caption_codes: List<Int> = [print.Ink.cream.code, print.Ink.red.code]
+  expect short[others].all(cell => cell.char == ' ' or cell.codes == caption_codes)
 }

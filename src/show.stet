@@ -69,3 +69,5 @@ pub fn Show.name(self, who: Person) -> Str { @record.names[who] }
 pub fn Show.names(self, people: [Person]) -> Text {
   wording.list(people.map(who => @record.names[who]))
 }
+
+pub fn Show.pushes_by(self, people: [Person]) -> Int { people.sum(who => @tallies[who].pushes) }
