@@ -14,6 +14,7 @@ whoever the fire most depended on, who may have written only three times.
 |-|-|
 | `--half-life 7d` | How fast the heat fades. Without it, the rate is fitted to the record. |
 | `--width 120` | The poster's width, from 60 to 500 columns. It's 80 by default. |
+| `--top 5` | Names only the first five on the bill, with any ties, and sums up the rest. |
 | `--color always` | Or `never`. By default there's color on a terminal, unless `NO_COLOR` is set. |
 | `--seed 3` | Which crew to invent. An invented poster prints its seed. |
 | `--chat` | Reads a group chat, as a phone exports it. |
@@ -93,6 +94,15 @@ very long silence still slows the fade, and `--half-life` is the way out.
 A person's figure is how much longer the furnace would have stood cold, between the record's first
 entry and its last, with their entries gone and nothing else changed. It's given to the nearest
 minute, and equal figures share a place on the bill.
+
+With `--top N`, the bill names the first N people, counted after ignoring and renaming, and ends with
+one line for the rest, if there are any:
+
+    and 34 others, with 3,186 pushes of air between them
+
+N is a whole number from 1 up. A tie is never split, so anyone with the same figure as the Nth person
+is named too. Only the bill is shortened. Everyone still has their last appearance and their lane, and
+the lanes are still in the whole bill's order.
 
 ## What's proved, and what's tested
 **Proved,** for every run that doesn't crash:

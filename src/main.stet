@@ -2,6 +2,7 @@ import cli
 import colors { ColorSupport }
 import io
 import terminal
+import ./billing
 import ./chat
 import ./furnace
 import ./invent
@@ -17,6 +18,7 @@ data Options {
   file: cli.FileOrDash?,
   half_life: furnace.HalfLife?,  // how fast heat fades, such as 7d or 12h; else it's fitted
   width: poster.Width = 80,      // the poster's width in columns
+  top: TopOption?,               // name the first N on the bill, with any ties; sum up the rest
   color: Coloring = :auto,       // when to print in color
   seed: Int?,                    // which crew to invent, if there's no data
   rename: List<cli.AnyText>,     // read OLD's entries as if NEW had been written
@@ -31,6 +33,7 @@ type Coloring = auto | always | off
 
 Options is cli.Cli {
   file as "FILE",
+  top as "--top N",
   color as "--color",
   dates as "--dates",
   ignore as "--ignore NAME",
@@ -38,6 +41,21 @@ Options is cli.Cli {
 }
 
 Coloring is cli.Cli { off as "never" }
+
+type TopOption { count: billing.Top }
+
+TopOption is Shown {
+  fn text(self) -> Text { "{@count}" }
+}
+
+TopOption is FromText {
+  misfit = "has to be a whole number from 1 up"
+
+  // A number that's too large to hold names everyone, as the largest size does.
+  fn read(text: Str) -> TopOption? {
+    TopOption { count: try billing.Top.of(try text.trim_prefix("+").bytes.parse_size_clamped()) }
+  }
+}
 
 const tool: Literal = "who-kept-the-fire"
 
@@ -81,7 +99,12 @@ fn run(options: Options) {
 
   renames = Renames.parse(options.rename.map(argument => argument.text()))
   input = read_input(options.file)
-  var design = Design { width: options.width, half_life: options.half_life }
+  var design = Design {
+    width: options.width,
+    half_life: options.half_life,
+    top: options.top?.count,
+  }
+
   if options.chat {
     ignored = Ignored(options.ignore.map(name => name.text()))
     settings = chat.Settings { dates: options.dates, ignored, renames }

@@ -217,3 +217,96 @@ test "a phone's notices can be ignored, and its numbers given names" with scenar
     expect_refusal(run_command("letters --ignore Ada"), 2, "--ignore needs --chat")
   })
 }
+
+// The rows inside the frame, without the spaces around them.
+fn rows_of(result: CommandResult) -> List<Text> {
+  expect result.exit_code == 0
+  result.stdout.lines().map(line => {
+    Text(line.char_list()[3..line.char_count() - 3].map(c => "{c}").join("").trim())
+  })
+}
+
+// With --top, the bill ends at the row `last_kept` and a line for the others, and all else stays.
+fn expect_shortened(command: Str, input: Str, top: Int, last_kept: Str, others: Str) {
+  whole = run_command(command, input: input)
+  short = run_command("{command} --top {top}", input: input)
+  rows = rows_of(whole)
+  cut = rows.find_last_where(row => row.ends_with(last_kept)) else panic("it's on the bill")
+  picture = rows.find_where(row => row.contains("AT THE BELLOWS")) else panic("there's a picture")
+  expect rows_of(short) == rows[..cut + 1] + ["", "{others}", ""] + rows[picture..]
+  expect short.stderr == whole.stderr
+}
+
+fn cousins() -> Text {
+  days = [
+    ("Tom", "01-04 01-09 01-12 01-19 01-28 02-02 04-27 05-01 05-04 05-11 05-17 08-25 08-29 09-06"),
+    ("Tom", "09-13 12-12 12-19 12-24"),
+    ("Mina", "01-06 01-26 04-28 05-24 08-24 09-14 12-14"),
+    ("Ife", "01-15 02-05 05-10 09-03"),
+    ("Ruth", "03-19 07-13 10-30"),
+  ]
+  days.flat_map(((name, own)) => own.words().map(day => "2025-{day} {name}\n")).join("")
+}
+
+test "--top names the first few, and sums up the rest" with scenarios {
+  with_tool(() => {
+    between = "pushes of air between them"
+    expect_shortened("", cousins(), 1, "with 3 pushes of air", "and 3 others, with 29 {between}")
+    expect_shortened("", cousins(), 2, "Tom (18 pushes)", "and 2 others, with 11 {between}")
+    expect_shortened("", cousins(), 3, "Mina (7 pushes)", "and 1 other, with 4 pushes of air")
+  })
+}
+
+test "--top can stop among the wrapped captions of a narrow bill" with scenarios {
+  with_tool(() => {
+    seven = "2024-03-01 Ada\n2024-03-02 Ben\n2024-03-05 Cy\n2024-03-12 Dawit\n2024-03-14 Ada\n"
+      + "2024-03-20 Eve\n2024-03-21 Fanta\n2024-03-28 Ben\n2024-04-04 Ada\n2024-04-06 Dawit\n"
+      + "2024-04-15 Gus\n"
+    rows = rows_of(run_command("--half-life 2d --width 60 --top 6", input: seven)).join("\n")
+    expect rows.contains("without Fanta\n(1 push)\n\nand 1 other, with 1 push of air\n\n─")
+  })
+}
+
+test "--top counts a chat's people after ignoring and renaming" with scenarios {
+  with_tool(() => {
+    exported = """
+      [01/03/2024, 09:00:00] Old Friends: Messages are encrypted.
+      [01/03/2024, 18:30:00] Tom: hi
+      [02/03/2024, 08:15:00] Ann: morning
+      and again
+      [09/03/2024, 12:00:00] +44 7700 900123: new phone
+      [15/03/2024, 20:00:00] Ruth: old phone
+      [16/03/2024, 07:45:00] Ife: hello
+      [22/03/2024, 10:00:00] Ruth: anyone?
+      [29/03/2024, 21:00:00] Ann: yes
+      """
+    command = `--chat --ignore "Old Friends" --rename "+44 7700 900123=Ruth" --half-life 2d`
+    expect_shortened(command, exported, 3, "Tom (1 push)", "and 1 other, with 1 push of air")
+  })
+}
+
+test "--top shortens an invented crew's bill, which is still called invented" with scenarios {
+  with_tool(() => {
+    shown = run_command("--seed 3 --top 1").stdout
+    expect shown.contains("and {invent.crew(3).names.size - 1} others, with ")
+    expect shown.contains("this crew is invented (--seed 3)") and not shown.contains("SUPPORTED")
+  })
+}
+
+test "--top changes nothing if nobody is left to sum up, however large it is" with scenarios {
+  with_tool(() => {
+    for top in ["4", "04", "+4", "5", "99999999999999999999999999"] {
+      expect run_command("--top {top}", input: cousins())
+        == CommandResult { exit_code: 0, stdout: poster_of(cousins()) }
+    }
+  })
+}
+
+test "--top is in the help, and takes only a whole number from 1 up" with scenarios {
+  with_tool(() => {
+    expect run_command("--help").stdout.contains("--top N")
+    for wrong in ["0", "-1", "1.5", "2.0", "1e3", "1,000", "two", "+", "++1", `" 1"`, `""`, ""] {
+      expect_refusal(run_command("--top {wrong}", input: "bad"), 2, "--top")
+    }
+  })
+}

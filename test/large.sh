@@ -14,5 +14,10 @@ grep -q 'Without Quiet, the furnace would have stood cold' out
 grep -q ' 6 DAYS LONGER ' out
 [ "$(grep -c 'more cold without P' out)" = 1000 ]
 
+# Those who are named and the others add up to the whole crew, and to all of its pushes.
+"$PROGRAM" record --half-life 1d --top 1 > out
+grep -q 'and 1,000 others, with 1,000,000 pushes of air between them' out
+[ "$(grep -c 'more cold without' out)" = 0 ]
+
 "$PROGRAM" record > out
 grep -q '1,000,003 pushes of air by a crew of 1,001' out
