@@ -115,7 +115,8 @@ the lanes are still in the whole bill's order.
 | Each line of a chat that's accepted is counted once, as a message, a notice or another line, and there's one push for each message. A line that's named is the first bad one. | Splitting a chat into lines, reading a line's stamp and sender, who is ignored, and printing the counts are only tested. |
 | A chat's order of day and month is never guessed. It's accepted only if an order works, and every order that works gives the same record. An order works if every stamp's date exists in it, and `--dates` didn't give the other. | That a chat with no bad line is refused only for the reasons above is only tested. |
 | A chat that's accepted gives the very same record as a plain one with the same moments, dates and spellings, after ignoring and renaming. | That nothing after a sender's colon or on a continuing line matters is only tested. |
-| The bill has everyone in the record once, with the figure that was worked out for them and their true count of pushes. Nobody with a smaller figure is placed higher or given a bigger size of letter, a tie shares its place and size, and only the highest figure gets the bill's biggest size. | Working out the figures, and printing the bill, are only tested. |
+| The whole bill has everyone in the record once, with the figure that was worked out for them and their true count of pushes. Nobody with a smaller figure is placed higher or given a bigger size of letter, a tie shares its place and size, and only the highest figure gets the bill's biggest size. | Working out the figures, and printing the bill, are only tested. |
+| `--top N` picks the first N people on the whole bill and any who tie with the Nth, with their order, figures and sizes of letter unchanged. Everyone else has a smaller figure, and is one of the others. Those picked and the others add up to the whole crew, and their pushes to all the pushes. | Reading N, passing it to the bill, printing the names and the others' line, and that nothing outside the bill changes are only tested. |
 | A fitted half-life is the shortest round one at which the furnace counts as warm enough, unless the record is of one moment. That's judged with the longest silence cut to the second longest, and no other changed. The figures are worked out from the true record. | The cold time, the four-fifths test and the list of round half-lives are only tested. So is that a still longer silence gives the same half-life. |
 | The longest solo is a true solo, and the narrowest rescue found the least warmth and names all who pushed then. Of equals, each is the earliest. | The warmth that each moment found is only tested, and so is the wording. The rescue's proof supposes that no warmth is NaN. |
 | No name that's read, from a record, a chat or a rename, has a control character, or a mark that turns text around. | That no name breaks the frame is only tested. |
@@ -136,6 +137,8 @@ program would stop rather than print either.
   in the model's order, beside their own figure, and the headliner's letters are the biggest. For the
   smaller crews, everyone also has one lane, one last appearance, and one color for their robe, name
   and strokes. Lanes whose labels would read the same have whole names above them instead.
+- A poster with `--top` is the one without it, character for character and color for color, except
+  that the bill's last rows give way to the others' line. The lights still alternate.
 
 A million entries by twenty people take about a second and a half, and by thirty thousand people
 about three seconds. A chat of a million messages takes about three seconds too.

@@ -80,8 +80,28 @@ pub type Top = Int where it >= 1
 // The places that are named, and the people below them, who are only summed up.
 pub data Lineup { places: List<Place>, others: List<Person> }
 
+pub spec fn Lineup.named(self) -> [Person] { credits_in(@places).map(credit => credit.0) }
+
 // With no `top`, everyone is named.
 pub fn Bill.lineup(self, top: Top?) -> Lineup {
+  spec count = credits_in(result.places).size
+
+  // Those named are the start of the whole bill, with the same order, figures and lettering, and
+  // the others are all the rest.
+  claim count <= @acts.size and credits_in(result.places) == @credits(count)
+  claim result.named() + result.others == @acts.map(act => act.who)
+
+  // A person is named just if they're among the top, or tie with one who is.
+  claim every at, act in @acts {
+    (at < count)
+      == (if top is some(wanted) and at >= wanted { act.minutes == @acts[wanted - 1].minutes })
+  }
+
+  // Nobody is summed up who mattered as much as somebody who is named.
+  claim every low in count..@acts.size {
+    every high in 0..count { @acts[low].minutes < @acts[high].minutes }
+  }
+
   named = if top is some(wanted) { @count_with_ties(wanted) } else { @acts.size }
   Lineup { places: @places(named), others: @acts[named..].map(act => act.who) }
 }
