@@ -105,25 +105,32 @@ is named too. Only the bill is shortened. Everyone still has their last appearan
 the lanes are still in the whole bill's order.
 
 ## What's proved, and what's tested
-**Proved,** for every run that doesn't crash:
+**Proved,** for every run that doesn't crash. Three jobs are only tested, so every row below stops
+short of them:
+- **Reading a line:** finding its date, time and name, and telling whether it's a good line. A line
+  that's misread can give a push to the wrong person or moment, with no warning.
+- **The options:** reading `--half-life`, `--top`, `--dates`, `--ignore` and `--rename`, and passing
+  them on.
+- **Printing:** that the poster's words, numbers and letters, and a chat's counts, show what was
+  worked out.
 
-| What's proved | Where the proof stops |
+| What's proved | What else is only tested |
 |-|-|
-| In a plain record, a line is skipped only if it's blank, a comment, or a heading with no date. Every other line becomes one push, or else the first line that can't be read is named. | Recognizing a heading, finding a line's date, time and name, and accepting every good line are only tested. |
-| Each push has the moment and date that were read, and goes to the person whose name was read, after renaming. Each person is listed once, by their commonest spelling. | Which spellings are one person, and what a rename makes of a name, are only tested. |
-| A plain record's lines in any order give the same record, or are refused in every order. | The poster is drawn from that record and the options alone. |
-| Each line of a chat that's accepted is counted once, as a message, a notice or another line, and there's one push for each message. A line that's named is the first bad one. | Splitting a chat into lines, reading a line's stamp and sender, who is ignored, and printing the counts are only tested. |
-| A chat's order of day and month is never guessed. It's accepted only if an order works, and every order that works gives the same record. An order works if every stamp's date exists in it, and `--dates` didn't give the other. | That a chat with no bad line is refused only for the reasons above is only tested. |
-| A chat that's accepted gives the very same record as a plain one with the same moments, dates and spellings, after ignoring and renaming. | That nothing after a sender's colon or on a continuing line matters is only tested. |
-| The whole bill has everyone in the record once, with the figure that was worked out for them and their true count of pushes. Nobody with a smaller figure is placed higher or given a bigger size of letter, a tie shares its place and size, and only the highest figure gets the bill's biggest size. | Working out the figures, and printing the bill, are only tested. |
-| `--top N` picks the first N people on the whole bill and any who tie with the Nth, with their order, figures and sizes of letter unchanged. Everyone else has a smaller figure, and is one of the others. Those picked and the others add up to the whole crew, and their pushes to all the pushes. | Reading N, passing it to the bill, printing the names and the others' line, and that nothing outside the bill changes are only tested. |
-| A fitted half-life is the shortest round one at which the furnace counts as warm enough, unless the record is of one moment. That's judged with the longest silence cut to the second longest, and no other changed. The figures are worked out from the true record. | The cold time, the four-fifths test and the list of round half-lives are only tested. So is that a still longer silence gives the same half-life. |
-| The longest solo is a true solo, and the narrowest rescue found the least warmth and names all who pushed then. Of equals, each is the earliest. | The warmth that each moment found is only tested, and so is the wording. The rescue's proof supposes that no warmth is NaN. |
-| No name that's read, from a record, a chat or a rename, has a control character, or a mark that turns text around. | That no name breaks the frame is only tested. |
-| A crew is invented only if the input has no entries, or is a terminal that wasn't named, and never with `--chat`. The poster is told that its crew is invented just when it is. | Passing on the whole input, printing the notice, and calling the furnace imagined, are only tested. |
+| In a plain record, a line is skipped only if it's blank, a comment, or a heading with no date. Every other line becomes one push, or else the first line that can't be read is named. | Recognizing a heading. |
+| Each push has the moment and date that were read, and goes to the person whose name was read, after renaming. Each person is listed once, by their commonest spelling. | Which spellings are one person, and what a rename makes of a name. |
+| A plain record's lines in any order give the same people and pushes, or are refused in every order. | |
+| Each line of a chat that's accepted is counted once, as a message, a notice or another line, and there's one push for each message. A line that's named is the first bad one. | Splitting a chat into lines, and who is ignored. |
+| A chat's order of day and month is never guessed. Unless `--dates` gives it, a chat is accepted only if all its dates exist in just one order, or both orders give the same pushes. A pasted stamp counts as one of its dates. | That a good chat isn't refused. |
+| A chat that's accepted gives the same people and pushes as a plain record with the same moments, dates and spellings, after ignoring and renaming. | That nothing after a sender's colon or on a continuing line matters. |
+| The whole bill has everyone in the record once, with the figure that was worked out for them and their true count of pushes. Nobody with a smaller figure is placed higher or given a bigger size of letter, a tie shares its place and size, and only the highest figure gets the bill's biggest size. | That the figures are right. |
+| `--top N` picks the first N people on the whole bill and any who tie with the Nth, with their order, figures and sizes of letter unchanged. Everyone else has a smaller figure, and is one of the others. Those picked and the others add up to the whole crew, and their pushes to all the pushes. | That nothing outside the bill changes. |
+| A fitted half-life is the shortest round one that keeps the furnace warm enough, unless all the entries share one moment. The fit cuts the longest silence to the second longest, and changes no other. The figures are worked out from the true dates. | That "warm enough" is four fifths of the time, which half-lives are round, and that a still longer silence gives the same half-life. |
+| The longest solo is one person's alone, on a fire that stays warm, and no other is longer. The narrowest rescue found the least warmth of any push that found some, and names all who pushed then. Of equals, each is the earliest. | How much warmth each push found. The rescue's proof supposes that this is always a number. |
+| No name that's read, from a record, a chat or a rename, has a control character, or a mark that turns text around. | That no name breaks the frame. |
+| A crew is invented only if the input has no entries, or is a terminal and no file was named. It's never invented with `--chat`. A poster is marked as invented just when its crew is. | That the right file is read, that the mark is printed, and that the furnace is called imagined. |
 
-**Checked on every run:** no figure is below nothing, and no row is wider than the frame. The
-program would stop rather than print either.
+**Checked on every run:** no figure on the poster is below nothing, and no row is wider than the
+frame. The program would stop rather than print either.
 
 **Only tested,** mostly on generated records:
 - Lines in each form above, with several spellings, offsets and notes, are read as they were meant.
