@@ -1,10 +1,7 @@
 # Notes
 
 ## Open questions about the spec
-- **What should `--top N` do when the Nth person ties with the next?** It names the whole tie, and so
-  more than N people. Stopping at the Nth, as was asked, would break rule 2 (a tie shares its billing),
-  and at the top of the bill rule 3, with the alphabet choosing who is left out. The cost is that a
-  tie for last place, such as everyone at 0 minutes, is named in full once N reaches into it.
+None.
 
 ## Rules that must always hold
 1. My figure is how much longer the furnace would have stood cold with my entries gone and nothing
@@ -126,8 +123,8 @@
 - With no data, a rename matches nobody, so it's refused and no crew is invented.
 
 ### Naming only the first few
-- `--top N` names the first N people, after ignoring and renaming, and anyone who ties with the Nth.
-  They keep their order, lettering and captions.
+- `--top N` names the first N people, after ignoring and renaming, and anyone who ties with the Nth,
+  even for last place. They keep their order, lettering and captions.
 - One empty row follows, and then a line that's centered, wrapped and colored like a supporting
   caption: "and 34 others, with 3,186 pushes of air between them", or "and 1 other, with 1 push of
   air". If nobody is left to sum up, the poster is as it is without the option.
