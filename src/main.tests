@@ -310,3 +310,24 @@ test "--top is in the help, and takes only a whole number from 1 up" with scenar
     }
   })
 }
+
+test "a line with a mistyped date is named, though its note has a good one" with scenarios {
+  with_tool(() => {
+    in_cells = """
+      Ada: 2024-03-01
+      Cy,,2024-03-02,back on 2024-04-01
+      Ben,2024-3-5,back on 2024-09-01
+      2024-03-09,Cy
+      """
+    expect_refusal(run_command("", input: in_cells), 1, "line 3")
+    for line in [
+      "2024-3-5,Ben,back on 2024-09-01",
+      "05/03/2024 Ben - back on 2024-09-01",
+      "Ben,weeded,2024-09-01",
+      "Ben: back on 2024-09-01",
+    ] {
+      typed = "555-010-0199, 2024-03-01\n{line}\n2024-03-09 Cy\n"
+      expect_refusal(run_command("", input: typed), 1, "line 2")
+    }
+  })
+}
