@@ -24,6 +24,7 @@ None.
 13. `--top` never changes anyone's figure, or anything that the poster says outside the bill.
 14. Those named on the bill and the others add up to the whole crew, and their pushes add up to all
     the pushes.
+15. A date in a note after a comma, tab or colon never becomes my entry's date.
 
 ## Other rules
 - The steady rate is a half-life. Unless `--half-life` gives it, it's fitted once, and never refitted
@@ -46,6 +47,10 @@ None.
   looks like one of these, such as EST, needs quotation marks.
 - Only a note may follow a quoted name, or a date that comes after its name. So "Fri 2024-03-01 Ada"
   is refused. So is a line with only a list's bullet before its date: `-`, `–`, `—`, `*`, `+` or `•`.
+- Between a name and a date that follows it, the separators are spaces, tabs, commas, colons, dashes
+  and straight quotation marks, as in `"Ben","","2024-09-01"`. Anything else there is a note.
+- A word looks like a date only if all of it is the three numbers, whose two joints needn't match. So
+  `v1.2.3` and `(05/03/2024)` can be part of a name.
 - After a name that follows its date, a hyphen, en dash or em dash with an ordinary space on each side
   begins a note, which may be empty. A dash without those spaces stays in the name. So does one inside
   straight quotation marks, whether they're around the whole name or some of its words, as in

@@ -36,6 +36,11 @@ name in quotation marks if it has a comma or a dash between spaces, or looks lik
 A hyphen or a long dash between the date and the name, or after both, is dropped. One that comes
 before the date as a list's bullet, as in `– 2024-03-01: Ben`, is refused.
 
+When the name comes first, only separators may stand between it and the date. So `Ben: 2024-09-01` is
+good, and `Ben: back on 2024-09-01` is refused. So is an unquoted name before the date with a word
+like `2024-3-5` or `05/03/2024`: three numbers joined by `-`, `/` or `.`, with one or two digits in
+the middle one.
+
 Names are one person if they differ only in case, spacing, a curly apostrophe, or a common invisible
 character such as a zero-width space. The poster shows the commonest spelling.
 
@@ -44,6 +49,7 @@ that can't be read is named, and there's no poster (exit code 1). A wrong option
 can't be read or written, gives exit code 2. To type the lines at a terminal, name the file `-`.
 
 Some lines may not be read as you meant them:
+- Any other words before a date, such as `1.` or `5 March Ben - back on`, are a name.
 - `10:00-11:00` is a time with an offset, and not a range.
 - A note's colon needs a space after it, so `Ben:hi` is a name. A weekday or a little-known zone
   between the date and the name becomes part of the name.

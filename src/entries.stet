@@ -10,6 +10,8 @@ pub table Problem | message: LogLine {
   not_utf8        | "the line isn't UTF-8"
   stray_return    | "there's a carriage return inside the line; lines have to end with LF or CR LF"
   no_date         | "expected a date such as 2024-03-01, and a name"
+  date_like_name  | "write the date like 2024-03-01; if a name only looks like a date, put it in quotation marks"
+  early_note      | "expected a date such as 2024-03-01 just after the name; a note has to follow them both"
   dated_heading   | "this could be a heading or an entry; to skip it, begin it with #"
   bad_date        | "there's no such date"
   no_stamp        | "a chat begins with a stamp, such as 12/03/2024, 18:30 - or [3/12/24, 6:30 PM]"
@@ -30,6 +32,7 @@ const spaces_and_quotes = ascii_set(" \"")
 const separators = ascii_set("\t,")
 const spaces_and_separators = ascii_set(" \t,")
 const digits = ascii_set("0123456789")
+const date_joints = ascii_set("-/.")
 const time_chars = ascii_set("0123456789:.")
 const offset_chars = ascii_set("0123456789:")
 
@@ -80,16 +83,16 @@ fn parse(line: Str) -> Entry {
 
 fn read_date_first(after: Str) -> (Duration, Text) {
   (since_midnight, rest) = read_time(after, is_name_next: true)
-  (since_midnight, read_name(before_dashed_note(before_note(next_field(rest)))))
+  (since_midnight, read_name_after_date(next_field(rest)))
 }
 
 // In "Fri 2024-03-01 Ada" or "- 2024-03-01: Ada", what comes first isn't the name.
 fn read_name_first(before: Str, after: Str) -> (Duration, Text) {
-  (since_midnight, rest) = read_time(after.cut_text(": ").0, is_name_next: false)
+  (since_midnight, rest) = read_time(before_colon_note(after), is_name_next: false)
   is_bullet = before.trim() is "-" | "–" | "—" | "*" | "+" | "•"
   if is_bullet or not is_field_end(rest.trim_prefix("\"")) { fail Problem.stray_words }
 
-  (since_midnight, read_name(before_note(before.trim_suffix(" \""))))
+  (since_midnight, read_name_before_date(before.trim_suffix(" \"")))
 }
 
 // Whether nothing follows but a note, or the dash that leads to a date.
@@ -262,17 +265,13 @@ fn without_trailing_dash(text: Str) -> Str {
 }
 
 // A chat log has its message after a colon.
-fn before_note(text: Str) -> Str {
-  if text.trim_start().starts_with("\"") { text } else { text.cut_text(": ").0 }
-}
+fn before_colon_note(text: Str) -> Str { text.cut_text(": ").0 }
 
 const note_dashes: List<Text> = [" - ", " – ", " — "]
 
-// Cuts at the first dash that follows a name, has a space on each side, and isn't in quotation
-// marks.
+// Cuts at the first dash that has a space on each side, and isn't among quoted words.
 fn before_dashed_note(field: Str) -> Str {
-  var at = field.skip(0, " ")
-  if field[at..].strip_prefix("\"") is some(quoted) { at = field.size - unquote(quoted).1.size }
+  var at = 0
   while field.bytes[at..].find(' ') is some(to_space) {
     at += to_space
     rest = field.bytes[at..]
@@ -291,20 +290,53 @@ fn quoted_words_size(text: [u8]) -> Int? {
   if words.ends_with(" ") { none } else { text.size - rest.size }
 }
 
-// A name ends at a comma or a tab, unless it's in quotation marks as in CSV.
-fn read_name(text: Str) -> Text {
+// A name ends where a note begins, unless it's in quotation marks as in CSV.
+fn read_name_after_date(text: Str) -> Text {
   field = text[text.skip(0, " ")..]
-  raw: Text = if field.strip_prefix("\"") is some(quoted) {
-    (inside, rest) = unquote(quoted)
-    if not is_field_end(rest) { fail Problem.stray_words }
-    inside
-  } else {
-    bare = without_trailing_dash(field.cut_in(separators).0.trim().trim_suffix(":"))
-    if mentions_a_time(bare) { fail Problem.unclear_time }
-    bare
+  if cut_quoted_name(field, allows_dashed_note: true) is some((name, _)) { return name }
+  unquoted_name(before_dashed_note(before_colon_note(field)).cut_in(separators).0)
+}
+
+// If the line's own date was mistyped, then the one that was found is a note's. What gives that
+// away is the start of the note, or else the mistyped date among the words of the name.
+fn read_name_before_date(text: Str) -> Text {
+  field = text[text.skip(0, " ")..]
+  (name, between) = cut_quoted_name(field, allows_dashed_note: false) else {
+    cell = before_colon_note(field).cut_in(separators).0
+    bare = unquoted_name(cell)
+    if bare.words().any(word => is_like_a_date(word)) { fail Problem.date_like_name }
+    (bare, field[cell.size..])
   }
 
-  checked_name(raw)
+  if not unicode.trim_where(between, c => is_separator(c)).is_empty() { fail Problem.early_note }
+  name
+}
+
+// A quotation mark may be the date's own, or an empty cell's.
+fn is_separator(c: Char) -> Bool { c.is_space() or c is ',' | ':' | '"' | '-' | '–' | '—' }
+
+// Recognizes 2024-3-5 and 05/03/2024, but not a phone number such as 555-010-0199.
+fn is_like_a_date(word: Str) -> Bool {
+  numbers = word.split_in(date_joints)
+  numbers.size == 3
+    and numbers[1].size <= 2
+    and numbers.all(number => not number.is_empty() and number.skip(0, digits) == number.size)
+}
+
+// Returns the name and what follows it, if the field begins with a name in quotation marks.
+fn cut_quoted_name(field: Str, allows_dashed_note: Bool) -> (Text, Str)? {
+  (inside, rest) = unquote(try field.strip_prefix("\""))
+  if not is_field_end(if allows_dashed_note { before_dashed_note(rest) } else { rest }) {
+    fail Problem.stray_words
+  }
+
+  (checked_name(inside), rest)
+}
+
+fn unquoted_name(cell: Str) -> Text {
+  bare = without_trailing_dash(cell.trim().trim_suffix(":"))
+  if mentions_a_time(bare) { fail Problem.unclear_time }
+  checked_name(bare)
 }
 
 // Reads text that is all a name, whatever commas, dashes, quotation marks or times it has.

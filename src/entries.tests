@@ -17,7 +17,7 @@ test "a date and a name, in either order, with or without a note" {
     "Aunt May 2024-03-01",
     "Aunt May: 2024-03-01",
     "Aunt May, 2024-03-01, beans",
-    "Aunt May: posted on 2024-03-01",
+    "Aunt May,,2024-03-01",
     `"Aunt May","2024-03-01"`,
   )
   expect read(line) == "2024-03-01T00:00:00.000Z Aunt May"
@@ -49,6 +49,8 @@ test "a line that would have to be guessed at is refused" {
   expect parse("2024-03-01 2:30 {each("PM", "pm:")} Ada") fails :unclear_time
   expect parse("2024-03-01{each("", " 10:00", ",,beans", "\t\tbeans", " \u{200b}")}") fails :no_name
   expect parse("{each(",", "\t", `"",`)}2024-03-01,beans") fails :no_name
+  expect parse("Aunt May: posted on 2024-03-01") fails :early_note
+  expect parse("1/3/24 Aunt May - posted on 2024-03-01") fails :date_like_name
   expect parse(`2024-03-01,"Ada`) fails :unclosed_quote
   expect parse("2024-03-01 A{each("\u{1b}[2J", "\u{202e}", "\u{9b}")}da") fails :unsafe_name
 }
