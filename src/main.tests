@@ -331,3 +331,20 @@ test "a line with a mistyped date is named, though its note has a good one" with
     }
   })
 }
+
+test "a dash between the date and the name is nobody's name" with scenarios {
+  with_tool(() => {
+    typed = "2024-03-01 -\tAda\n2024-03-03\t- Tom\n2024-03-09 –\u{a0}Tom\n"
+      + "2024-03-10 18:30\t—\tBen\tweeded\n2024-03-16\u{a0}-\u{a0}Ada - dug\nTom\t-\t2024-03-19\n"
+    meant = "2024-03-01 Ada\n2024-03-03 Tom\n2024-03-09 Tom\n"
+      + "2024-03-10 18:30 Ben\n2024-03-16 Ada\n2024-03-19 Tom\n"
+    expect run_command("", input: typed) == CommandResult { exit_code: 0, stdout: poster_of(meant) }
+  })
+}
+
+test "a line with a dash and no name is named" with scenarios {
+  with_tool(() => {
+    typed = "2024-03-01 - Ada\n2024-03-05 - \n2024-03-09 - Cy\n2024-03-10 - Ada\n"
+    expect_refusal(run_command("", input: typed), 1, "line 2: there's a date but no name")
+  })
+}
