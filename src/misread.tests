@@ -3,14 +3,15 @@
 import ./entries { Problem }
 import ./written { Note, Spelling }
 
-type Reading = entry(Text) | refused(Problem) | skipped
+type Reading = entry(at: Moment, name: Text) | refused(Problem) | skipped
 
 fn read(line: Str) -> Reading {
   found = entries.read_line(line) catch problem { return :refused(problem) }
-  if found is some(entry) { :entry("{entry.date} {entry.name}") } else { :skipped }
+  if found is some(entry) { :entry(entry.at, entry.name) } else { :skipped }
 }
 
-fn march_by(name: Str) -> Reading { :entry("2024-03-05 {name}") }
+// The entry that's meant, at the start of 5 March 2024 in UTC.
+fn march_by(name: Str) -> Reading { :entry(Moment.epoch() + 24h * 19_787, name) }
 
 table Separator | typed: Str {
   comma         | ","
@@ -82,3 +83,100 @@ test "numbers are a name unless they look like a date, unquoted and before the r
   expect read("{name}, 2024-03-05") == march_by(name)
   expect read(each(`"1.2.3" 2024-03-05`, "2024-03-05 1.2.3")) == march_by("1.2.3")
 }
+
+table Dash | typed: Str {
+  hyphen   | "-"
+  en       | "–"
+  em       | "—"
+}
+
+table Blank   | typed: Str {
+  space       | " "
+  tab         | "\t"
+  no_break    | "\u{a0}"
+  narrow      | "\u{202f}"
+  figure      | "\u{2007}"
+  thin        | "\u{2009}"
+  ideographic | "\u{3000}"
+}
+
+fn typed(blanks: [Blank]) -> Text { blanks.map(blank => blank.typed).join("") }
+
+// A dash with at least one blank on each side.
+data SpacedDash { before: List<Blank>, dash: Dash, first_after: Blank, after: List<Blank> }
+
+fn SpacedDash.typed(self) -> Text {
+  "{typed(@before)}{@dash.typed}{@first_after.typed}{typed(@after)}"
+}
+
+// Each is the start of 5 March 2024 in UTC.
+table When | typed: Str {
+  day      | "2024-03-05"
+  clock    | "2024-03-05 0:00"
+  utc      | "2024-03-05 00:00:00 UTC"
+  offset   | "2024-03-05 3:00 +0300"
+  quoted   | `"2024-03-05"`
+}
+
+const field_ends: List<Text> = [" ", "\t", "\u{a0}", "\u{202f}", ", ", ": "]
+
+test "a dash between the date and the name never changes who gets the push" (
+  spelling: Spelling,
+  when: When,
+  dash: SpacedDash,
+  note: Note,
+) {
+  for end in field_ends {
+    expect read("{when.typed}{end}{dash.typed()}{spelling.typed}{note.typed}")
+      == march_by(spelling.shown)
+    expect read("{spelling.typed}{end}{dash.typed()} {when.typed}{note.typed}")
+      == march_by(spelling.shown)
+  }
+}
+
+test "several dashes between them are dropped or refused, and are never part of the name" (
+  spelling: Spelling,
+  when: When,
+  dashes: List<SpacedDash>,
+) {
+  gap = " {dashes.map(dash => dash.typed()).join("")} "
+  for line in ["{when.typed}{gap}{spelling.typed}", "{spelling.typed}{gap}{when.typed}"] {
+    expect read(line) is :refused(_) or read(line) == march_by(spelling.shown)
+  }
+}
+
+test "a dash alone is no name, unless it's quoted" (when: When, dash: SpacedDash, end: Separator) {
+  for gap in field_ends {
+    for rest in ["", ",weeded", " - weeded", " - - weeded"] {
+      expect read("{when.typed}{gap}{dash.typed()}{rest}") == :refused(:no_name)
+    }
+  }
+
+  alone = dash.dash.typed
+  expect read("{when.typed}{end.typed}{alone}") == :refused(:no_name)
+  expect read("{alone},{when.typed}") == :refused(:no_name)
+  expect read("{when.typed} \"{alone}\"") == march_by(alone)
+}
+
+test "between the date and the name, a no-break space counts as a space" (
+  spelling: Spelling,
+  note: Note,
+) {
+  name = spelling.typed
+  for space in ["\u{a0}", "\u{202f}", "\u{2007}"] {
+    for gap in [" ", "  ", " , ", ": ", " 9:30 ", " 9:30 +0300 ", " 9:30 UTC ", " 9:30 EST "] {
+      other = gap.replace(" ", space)
+      expect read("2024-03-05{other}{name}{note.typed}")
+        == read("2024-03-05{gap}{name}{note.typed}")
+    }
+
+    for gap in [" ", " , ", ": ", ": back on "] {
+      other = gap.replace(" ", space)
+      expect read("{name}{other}2024-03-05{note.typed}")
+        == read("{name}{gap}2024-03-05{note.typed}")
+    }
+  }
+}
+
+// After the name, it's still not the space that begins a note.
+expect read("2024-03-05 Ann\u{a0}-\u{a0}plot 4") == march_by("Ann - plot 4")
