@@ -25,6 +25,7 @@ None.
 14. Those named on the bill and the others add up to the whole crew, and their pushes add up to all
     the pushes.
 15. A date in a note after a comma, tab or colon never becomes my entry's date.
+16. A dash between my date and my name never changes who gets the push.
 
 ## Other rules
 - The steady rate is a half-life. Unless `--half-life` gives it, it's fitted once, and never refitted
@@ -58,6 +59,11 @@ None.
 - A hyphen, en dash or em dash is dropped if it stands between the date and the name, or after both
   with nothing more to follow. So "2024-03-12 – Tom", "2024-03-12 Tom –" and "Tom – 2024-03-12" are
   Tom.
+- The dash between them may have any number of tabs and spaces of any kind around it. If it touches the
+  name, as in "2024-03-12 -Tom", it's part of the name. Before a date, several such dashes are all
+  dropped. After a date, a second one means that there's no name, as in "2024-03-12 - - weeded".
+- The no-break spaces are U+00A0, U+2007 and U+202F. Before the date, any kind of space after a colon
+  begins a note.
 - A name that looks like the rest of a time needs quotation marks before any note, so
   "2024-03-01,2:30,pm - Ben" is refused.
 - Lines end with LF or CR LF. In a plain record, a carriage return inside a line is refused, even in

@@ -33,8 +33,10 @@ Each line is one entry, with a date and a name in either order. The lines can be
 
 Write a time by the 24-hour clock, just after its date, with an offset and not a zone's name. Put a
 name in quotation marks if it has a comma or a dash between spaces, or looks like part of a time.
-A hyphen or a long dash between the date and the name, or after both, is dropped. One that comes
-before the date as a list's bullet, as in `– 2024-03-01: Ben`, is refused.
+A hyphen or a long dash between the date and the name, or after both, is dropped, and one by itself
+is no name. Between the date and the name, a no-break space counts as a space, and a dash may have
+spaces or tabs around it. One that comes before the date as a list's bullet, as in
+`– 2024-03-01: Ben`, is refused.
 
 When the name comes first, only separators may stand between it and the date. So `Ben: 2024-09-01` is
 good, and `Ben: back on 2024-09-01` is refused. So is an unquoted name before the date with a word
@@ -50,6 +52,8 @@ can't be read or written, gives exit code 2. To type the lines at a terminal, na
 
 Some lines may not be read as you meant them:
 - Any other words before a date, such as `1.` or `5 March Ben - back on`, are a name.
+- A dash that touches a name is part of it, as in `2024-03-01 -Ada`. A dash after the date doesn't
+  stand for a missing name, so `2024-03-01 - weeded` goes to weeded.
 - `10:00-11:00` is a time with an offset, and not a range.
 - A note's colon needs a space after it, so `Ben:hi` is a name. A weekday or a little-known zone
   between the date and the name becomes part of the name.

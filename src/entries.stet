@@ -82,18 +82,31 @@ fn parse(line: Str) -> Entry {
 }
 
 fn read_date_first(after: Str) -> (Duration, Text) {
-  (since_midnight, rest) = read_time(after, is_name_next: true)
-  (since_midnight, read_name_after_date(next_field(rest)))
+  // A no-break space counts as a space only as far as the name. After that, it begins no note.
+  spaced = with_ordinary_spaces(after, c => is_no_break_space(c))
+  (since_midnight, rest) = read_time(spaced, is_name_next: true)
+  lead = spaced[..spaced.size - next_field(rest).size]
+  (since_midnight, read_name_after_date(after[after.first_chars(lead.char_count()).size..]))
 }
 
 // In "Fri 2024-03-01 Ada" or "- 2024-03-01: Ada", what comes first isn't the name.
 fn read_name_first(before: Str, after: Str) -> (Duration, Text) {
   (since_midnight, rest) = read_time(before_colon_note(after), is_name_next: false)
-  is_bullet = before.trim() is "-" | "–" | "—" | "*" | "+" | "•"
+  spaced = with_ordinary_spaces(before, c => c.is_space() and c != '\t')
+  is_bullet = spaced.trim() is "-" | "–" | "—" | "*" | "+" | "•"
   if is_bullet or not is_field_end(rest.trim_prefix("\"")) { fail Problem.stray_words }
 
-  (since_midnight, read_name_before_date(before.trim_suffix(" \"")))
+  (since_midnight, read_name_before_date(spaced.trim_suffix(" \"")))
 }
+
+fn with_ordinary_spaces(text: Str, counts_as_space: fn(Char) -> Bool) -> Text {
+  if text.is_ascii() { return text }  // Most lines are, and splitting them all is slow.
+  unicode.split_where(text, counts_as_space).join(" ")
+}
+
+fn is_no_break_space(c: Char) -> Bool { c is '\u{a0}' | '\u{2007}' | '\u{202f}' }
+
+fn is_dash(text: Str) -> Bool { text is "-" | "–" | "—" }
 
 // Whether nothing follows but a note, or the dash that leads to a date.
 fn is_field_end(rest: Str) -> Bool {
@@ -125,8 +138,10 @@ fn tidy(text: Str) -> Text? {
 
 fn find_date(line: Str) -> Size? {
   for start in 0..=line.size - date_shape.size {
-    begins_word = start == 0 or padding.has(line[start - 1])
-    if begins_word and has_shape(line.bytes[start..], date_shape) { return start }
+    if not has_shape(line.bytes[start..], date_shape) { continue }
+    if start == 0 or padding.has(line[start - 1]) { return start }
+    var before = line[..start]
+    if before.next_back() is some(c) and is_no_break_space(c) { return start }
   }
 
   none
@@ -248,16 +263,33 @@ fn mentions_a_time(text: Str) -> Bool {
 }
 
 // Steps over the end of the date's field and one separator, so that an empty name isn't mistaken
-// for the note after it.
+// for the note after it. Then it steps over a dash, with all the blanks around that.
 fn next_field(text: Str) -> Str {
   rest = text.trim_prefix("\"").trim_prefix(":")
   at = rest.skip(0, " ")
-  if rest.get(at) is ',' | '\t' { return rest[at + 1..] }
-  without_leading_dash(rest[at..])
+  field = if rest.get(at) is ',' | '\t' { rest[at + 1..] } else { rest[at..] }
+  undashed = after_leading_dash(field) else return field[field.skip(0, " ")..]
+
+  // A second dash stands for the name, or begins a note where the name should be.
+  if after_leading_dash(undashed) is not none { fail Problem.no_name }
+  undashed
 }
 
-fn without_leading_dash(text: Str) -> Str {
-  text.strip_prefix("- ") else text.strip_prefix("– ") else text.trim_prefix("— ")
+// Returns none unless the first word is a dash.
+fn after_leading_dash(text: Str) -> Str? {
+  (word, rest) = unicode.split_prefix_where(after_blanks(text), c => not c.is_space())
+  if is_dash(word) { after_blanks(rest) } else { none }
+}
+
+fn after_blanks(text: Str) -> Str { unicode.split_prefix_where(text, c => c.is_space()).1 }
+
+fn without_trailing_dashes(text: Str) -> Str {
+  var kept = text
+  loop {
+    shorter = without_trailing_dash(kept.trim().trim_suffix(":"))
+    if shorter.size == kept.size { return kept }
+    kept = shorter
+  }
 }
 
 fn without_trailing_dash(text: Str) -> Str {
@@ -291,8 +323,7 @@ fn quoted_words_size(text: [u8]) -> Int? {
 }
 
 // A name ends where a note begins, unless it's in quotation marks as in CSV.
-fn read_name_after_date(text: Str) -> Text {
-  field = text[text.skip(0, " ")..]
+fn read_name_after_date(field: Str) -> Text {
   if cut_quoted_name(field, allows_dashed_note: true) is some((name, _)) { return name }
   unquoted_name(before_dashed_note(before_colon_note(field)).cut_in(separators).0)
 }
@@ -303,7 +334,7 @@ fn read_name_before_date(text: Str) -> Text {
   field = text[text.skip(0, " ")..]
   (name, between) = cut_quoted_name(field, allows_dashed_note: false) else {
     cell = before_colon_note(field).cut_in(separators).0
-    bare = unquoted_name(cell)
+    bare = unquoted_name(without_trailing_dashes(cell))
     if bare.words().any(word => is_like_a_date(word)) { fail Problem.date_like_name }
     (bare, field[cell.size..])
   }
@@ -335,6 +366,7 @@ fn cut_quoted_name(field: Str, allows_dashed_note: Bool) -> (Text, Str)? {
 
 fn unquoted_name(cell: Str) -> Text {
   bare = without_trailing_dash(cell.trim().trim_suffix(":"))
+  if is_dash(unicode.trim(bare)) { fail Problem.no_name }
   if mentions_a_time(bare) { fail Problem.unclear_time }
   checked_name(bare)
 }

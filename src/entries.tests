@@ -252,7 +252,7 @@ test "a long dash is dropped wherever a hyphen is" {
 }
 
 expect name_on(`2024-03-12 Tom "Big - 6" nails`) == `Tom "Big - 6" nails`
-expect name_on("Tom – - 2024-03-12") == "Tom –"
+expect name_on("Tom – - 2024-03-12") == "Tom"
 
 test "a lone quotation mark in a name doesn't hide the dash after it" {
   name = each(`Tom 6"`, `Tom "Big`)
