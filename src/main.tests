@@ -348,3 +348,26 @@ test "a line with a dash and no name is named" with scenarios {
     expect_refusal(run_command("", input: typed), 1, "line 2: there's a date but no name")
   })
 }
+
+test "a line with a time in its name is named, whatever surrounds the time" with scenarios {
+  with_tool(() => {
+    good = """
+      2024-03-01 Ada (plot 4)
+      2024-03-02 Plot 4 Amy
+      2024-03-03 "Ada (18:30)"
+      2024-03-04 Ada - watered (18:30)
+      """
+    for timed in [
+      "Ada (09:15)",
+      "[07:00] Ada",
+      "@18:30 Ada",
+      "Ada (2pm)",
+      "2-4pm Ada",
+      "2:30 (pm) Ada",
+      "2:30 p. m. Ada",
+      "6\u{202f}PM Ada",
+    ] {
+      expect_refusal(run_command("", input: "{good}\n2024-03-05 {timed}\n"), 1, "line 5")
+    }
+  })
+}
