@@ -46,6 +46,9 @@ None.
 - An offset is from -12:00 to +14:00. A time with am or pm, a zone's name other than UTC, or an offset
   that's set apart from it is refused, and so is a name with a date or a time in it. A name that only
   looks like one of these, such as EST, needs quotation marks.
+- A time in a name is like 14:30, 14.30, 14h30, 2pm or 2 p. m., among any brackets, signs or spaces.
+  So `Ada ($5.00)` and `2024-03-01 9:30 A. M. Lee` need quotation marks. A number that directly follows
+  a letter is no time, as in `U2 PM`, and nor is part of a longer one, as in `10.0.0.10`.
 - Only a note may follow a quoted name, or a date that comes after its name. So "Fri 2024-03-01 Ada"
   is refused. So is a line with only a list's bullet before its date: `-`, `–`, `—`, `*`, `+` or `•`.
 - Between a name and a date that follows it, the separators are spaces, tabs, commas, colons, dashes

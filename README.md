@@ -33,6 +33,7 @@ Each line is one entry, with a date and a name in either order. The lines can be
 
 Write a time by the 24-hour clock, just after its date, with an offset and not a zone's name. Put a
 name in quotation marks if it has a comma or a dash between spaces, or looks like part of a time.
+An unquoted name with a time in it is refused, whatever surrounds the time, as in `Ada (18:30)`.
 A hyphen or a long dash between the date and the name, or after both, is dropped, and one by itself
 is no name. Between the date and the name, a no-break space counts as a space, and a dash may have
 spaces or tabs around it. One that comes before the date as a list's bullet, as in

@@ -83,7 +83,7 @@ fn parse(line: Str) -> Entry {
 
 fn read_date_first(after: Str) -> (Duration, Text) {
   // A no-break space counts as a space only as far as the name. After that, it begins no note.
-  spaced = with_ordinary_spaces(after, c => is_no_break_space(c))
+  spaced = with_ordinary_spaces(after, is_no_break_space)
   (since_midnight, rest) = read_time(spaced, is_name_next: true)
   lead = spaced[..spaced.size - next_field(rest).size]
   (since_midnight, read_name_after_date(after[after.first_chars(lead.char_count()).size..]))
@@ -92,7 +92,7 @@ fn read_date_first(after: Str) -> (Duration, Text) {
 // In "Fri 2024-03-01 Ada" or "- 2024-03-01: Ada", what comes first isn't the name.
 fn read_name_first(before: Str, after: Str) -> (Duration, Text) {
   (since_midnight, rest) = read_time(before_colon_note(after), is_name_next: false)
-  spaced = with_ordinary_spaces(before, c => c.is_space() and c != '\t')
+  spaced = with_ordinary_spaces(before, is_any_space)
   is_bullet = spaced.trim() is "-" | "–" | "—" | "*" | "+" | "•"
   if is_bullet or not is_field_end(rest.trim_prefix("\"")) { fail Problem.stray_words }
 
@@ -103,6 +103,9 @@ fn with_ordinary_spaces(text: Str, counts_as_space: fn(Char) -> Bool) -> Text {
   if text.is_ascii() { return text }  // Most lines are, and splitting them all is slow.
   unicode.split_where(text, counts_as_space).join(" ")
 }
+
+// A tab isn't one, since it ends a name.
+fn is_any_space(c: Char) -> Bool { c.is_space() and c != '\t' }
 
 fn is_no_break_space(c: Char) -> Bool { c is '\u{a0}' | '\u{2007}' | '\u{202f}' }
 
@@ -140,8 +143,7 @@ fn find_date(line: Str) -> Size? {
   for start in 0..=line.size - date_shape.size {
     if not has_shape(line.bytes[start..], date_shape) { continue }
     if start == 0 or padding.has(line[start - 1]) { return start }
-    var before = line[..start]
-    if before.next_back() is some(c) and is_no_break_space(c) { return start }
+    if last_char(line[..start]) is some(c) and is_no_break_space(c) { return start }
   }
 
   none
@@ -178,8 +180,8 @@ fn read_time(text: Str, is_name_next: Bool) -> (Duration, Str) {
 
   // Otherwise "2:30 pm Ada" would be somebody called "pm Ada", twelve hours early.
   has_fraction = clock[..end].count(":") == 2 and begins_with_comma_fraction(rest)
-  if has_fraction
-      or (word_after(rest, is_name_next) is some(word) and is_more_time(word, offset is not none)) {
+  spaced = with_ordinary_spaces(rest, is_any_space)
+  if has_fraction or continues_time(spaced, is_name_next, has_offset: offset is not none) {
     fail Problem.unclear_time
   }
 
@@ -221,19 +223,27 @@ fn begins_with_comma_fraction(rest: Str) -> Bool {
   has_shape(rest, ",000") and rest.get(rest.skip(1, digits)) is ' ' | '\t' | '+' | '-' | 'Z'
 }
 
-// The word after a time, unless it's plainly a name or the start of a note.
-fn word_after(rest: Str, is_name_next: Bool) -> Str? {
+// Whether the word after a time is more of it, and not plainly a name or the start of a note.
+fn continues_time(rest: Str, is_name_next: Bool, has_offset: Bool) -> Bool {
   // A quoted word is a name, unless the time is quoted too, as every cell is in some CSV.
   start = rest.skip(0, if rest.starts_with("\"") { padding } else { spaces_and_separators })
-  end = start + (rest[start..].find_in(padding) else rest.size - start)
+  after_half = after_loose_am_or_pm(rest[start..], is_quoted: rest[..start].count("\"") > 1)
+  tail = after_half else rest[start..]
+  end = rest.size - tail.size + (tail.find_in(padding) else tail.size)
   word = rest[start..end]
   if rest[..start].find_in(separators) is not none {
     is_the_name = is_name_next and rest[end..].trim_chars(padding).is_empty()
     is_a_note = not is_name_next and not word.ends_with(":") and rest.get(end) is ' '
-    if is_the_name or is_a_note { return none }
+    if is_the_name or is_a_note { return false }
   }
 
-  word.trim_suffix(":")
+  is_more_time(word.trim_suffix(":"), has_offset) or (after_half is not none and not has_offset)
+}
+
+// In quotation marks it has to be the whole cell, so that "A. M. Lee" is a name.
+fn after_loose_am_or_pm(text: Str, is_quoted: Bool) -> Str? {
+  rest = try time_words.after_am_or_pm(text)
+  if is_quoted and rest.cut('"').0.chars.any(unicode.is_letter) { none } else { rest }
 }
 
 // After an offset, a word such as PM can only be somebody's initials.
@@ -243,23 +253,37 @@ fn is_more_time(word: Str, has_offset: Bool) -> Bool {
     or (not has_offset and (time_words.is_am_or_pm(word) or word is "Z" | "ET" | "PT"))
 }
 
-// Whether the text has a date in it, or a time such as 14:30, 14.30, 14h30, 2pm or 2 pm.
+// Whether the text has a date in it, or a time that no letter comes just before.
 fn mentions_a_time(text: Str) -> Bool {
   if any at in 0..text.size { has_shape(text.bytes[at..], date_shape) } { return true }
-  words = text.words().list()
-  for at, word in words {
-    if not word[0].is_digit() { continue }
-    end = word.skip(0, time_chars)
-    half = if end < word.size { word[end..] } else { words.get(at + 1) else "" }
-    if time_words.is_am_or_pm(half)
-        or has_shape(word, "0:00")
-        or has_shape(word, "00:00")
-        or is_shaped(word, ["0.00", "00.00", "00.00.00", "0h00", "00h00"]) {
-      return true
-    }
+  var at = 0
+  while text[at..].find_in(digits) is some(to_number) {
+    at += to_number
+    is_in_word = last_char(text[..at]) is some(c) and unicode.is_letter(c)
+    if not is_in_word and begins_with_time(text[at..]) { return true }
+    at = text.skip(at, time_chars)
   }
 
   false
+}
+
+const loose_clocks: List<Text> = ["0.00", "00.00", "00.00.00", "0h00", "00h00"]
+
+// Recognizes 14:30, 14.30, 14h30, 2pm and 2 pm, but not the start of a longer number or word.
+fn begins_with_time(text: Str) -> Bool {
+  has_shape(text, "0:00")
+    or has_shape(text, "00:00")
+    or time_words.after_am_or_pm(text[text.skip(0, time_chars)..]) is not none
+    or loose_clocks.any(shape => {
+      has_shape(text, shape)
+        and time_words.ends_word(text[shape.size..])
+        and not has_shape(text[shape.size..], ".0")
+    })
+}
+
+fn last_char(text: Str) -> Char? {
+  var rest = text
+  rest.next_back()
 }
 
 // Steps over the end of the date's field and one separator, so that an empty name isn't mistaken
@@ -339,7 +363,7 @@ fn read_name_before_date(text: Str) -> Text {
     (bare, field[cell.size..])
   }
 
-  if not unicode.trim_where(between, c => is_separator(c)).is_empty() { fail Problem.early_note }
+  if not unicode.trim_where(between, is_separator).is_empty() { fail Problem.early_note }
   name
 }
 

@@ -270,3 +270,10 @@ test "a name with no letters doesn't make a time of the note after it" {
   opener = each(" - ", " – ", ": ", ", ", "\t")
   expect read("2024-03-05 0:00 {each("🔥", "(?)")}{opener}am here") is :entry(_, _)
 }
+
+test "where every cell is quoted, a cell that's only am or pm is refused, and a name is read" {
+  when = each(`"2024-03-05 0:00"`, `"2024-03-05","0:00"`)
+  expect read("{when},\"{each("p. m.", "(pm)")}\",\"Ada\"") == :refused(:unclear_time)
+  name = each("A. M. Lee", "Am-Lee", "(pm) Ada")
+  expect read("{when},\"{name}\",\"beans\"") == march_by(name)
+}

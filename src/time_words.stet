@@ -1,4 +1,5 @@
 // Words that belong to a time, which the reader doesn't interpret and mustn't take for a name.
+import unicode
 
 // The time zone database's abbreviations. They count only in capitals, since Cat and West are
 // names.
@@ -26,3 +27,23 @@ pub fn is_zone(word: Str) -> Bool {
 pub fn is_am_or_pm(word: Str) -> Bool {
   word.size <= "p.m.".size and word.replace(".", "").lower_ascii() is "am" | "pm"
 }
+
+// Returns the rest of the text, if it begins with a word such as pm, (P.M.) or p. m.
+pub fn after_am_or_pm(text: Str) -> Str? {
+  word = unicode.split_prefix_where(text, is_decoration).1.trim_prefix("-")
+  if word.get(0) is not 'a' | 'A' | 'p' | 'P' { return none }
+  is_dotted = word.get(1) is '.'
+  last = unicode.split_prefix_where(word[1..], c => is_dotted and (c == '.' or c.is_space())).1
+  rest = try (last.strip_prefix("m") else last.strip_prefix("M"))
+  if ends_word(rest) { rest } else { none }
+}
+
+// A bracket, a sign or a space, unless it may begin a note or a quoted name.
+fn is_decoration(c: Char) -> Bool {
+  not is_letter_or_digit(c) and c is not ',' | '\t' | ':' | '-' | '–' | '—' | '"' | '“'
+}
+
+// Whether a word is over, if this is what follows it.
+pub fn ends_word(rest: Str) -> Bool { not rest.first_chars(1).chars.any(is_letter_or_digit) }
+
+fn is_letter_or_digit(c: Char) -> Bool { unicode.is_letter(c) or unicode.is_digit(c) }
