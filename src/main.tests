@@ -371,3 +371,26 @@ test "a line with a time in its name is named, whatever surrounds the time" with
     }
   })
 }
+
+test "names in curly quotation marks aren't cut at a comma" with scenarios {
+  with_tool(() => {
+    typed = """
+      2024-03-01 “Okafor, Ife”
+      2024-03-05 “Okafor, Ben” - weeded
+      2024-03-06 “Big” Tom
+      “Okafor, Ife”, 2024-03-12
+      2024-03-15,"Okafor, Ben"
+      2024-03-17 “Ann - plot 4”: sowed
+      """
+    meant = """
+      2024-03-01 "Okafor, Ife"
+      2024-03-05 "Okafor, Ben"
+      2024-03-06 "“Big” Tom"
+      2024-03-12 "Okafor, Ife"
+      2024-03-15 "Okafor, Ben"
+      2024-03-17 "Ann - plot 4"
+      """
+    expect run_command("", input: typed) == CommandResult { exit_code: 0, stdout: poster_of(meant) }
+    expect_refusal(run_command("", input: "{typed}\n2024-03-19 “Okafor, Cy"), 1, "line 7")
+  })
+}
