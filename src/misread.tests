@@ -277,3 +277,61 @@ test "where every cell is quoted, a cell that's only am or pm is refused, and a 
   name = each("A. M. Lee", "Am-Lee", "(pm) Ada")
   expect read("{when},\"{name}\",\"beans\"") == march_by(name)
 }
+
+// Whatever would end a name, or have it refused, if it weren't quoted.
+table Piece | typed: Str {
+  word      | "Ife"
+  space     | " "
+  comma     | ", "
+  tab       | "\t"
+  colon     | ": "
+  dash      | " - "
+  clock     | "18:30"
+  pm        | "pm"
+  date      | "1/3/24"
+  single    | "’"
+}
+
+fn joined(pieces: [Piece]) -> Text { pieces.map(piece => piece.typed).join("") }
+
+// Lines that have the name in each place where one may stand.
+fn lines_with(name: Str, when: When, note: Note) -> List<Text> {
+  [" ", ",", "\t", ": ", " - ", "\u{a0}"].flat_map(gap => [
+    "{when.typed}{gap}{name}{note.typed}",
+    "{name}{gap}{when.typed}{note.typed}",
+  ]) + ["{when.typed} {name} - said “hi”", "{when.typed} {name} –"]
+}
+
+test "in either kind of quotation marks, all that's inside is the name" (
+  pieces: List<Piece>,
+  when: When,
+  note: Note,
+) {
+  inside = "Okafor{joined(pieces)}"
+  for quoted in ["\"{inside}\"", "“{inside}”"] {
+    for line in lines_with(quoted, when, note) {
+      expect read(line) == march_by(unicode.words(inside).join(" "))
+    }
+  }
+}
+
+test "a name that's accepted never ends before the curly mark that it opens with is closed" (
+  inside: List<Piece>,
+  after: List<Piece>,
+  when: When,
+  note: Note,
+) {
+  opened = "“Okafor{joined(inside)}"
+  for line in lines_with(opened, when, note) { expect read(line) is :refused(_) }
+  whole = unicode.words("Okafor{joined(inside)}").join(" ")
+  for line in lines_with("{opened}”{joined(after)}", when, note) {
+    :entry(_, name) = read(line) else continue
+    expect name == whole
+      or (name.contains(whole) and name.contains("”") and not name.ends_with("”"))
+  }
+}
+
+test "other quotation marks are part of the name" (when: When, note: Note) {
+  name = each("“Big” Tom", "Tom “Big”", "“Big” Tom “Jr”", "Tom “Big", "‘Tom’", "«Tom»", "„Tom“")
+  for line in lines_with(name, when, note) { expect read(line) == march_by(name) }
+}
