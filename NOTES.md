@@ -49,6 +49,9 @@ None.
 - A time in a name is like 14:30, 14.30, 14h30, 2pm or 2 p. m., among any brackets, signs or spaces.
   So `Ada ($5.00)` and `2024-03-01 9:30 A. M. Lee` need quotation marks. A number that directly follows
   a letter is no time, as in `U2 PM`, and nor is part of a longer one, as in `10.0.0.10`.
+- Inside a quoted name, a doubled closing mark stands for one, and a pair of curly marks is kept. If
+  more of the name follows its opening curly words, it's an unquoted name, and is refused if a note
+  would begin among those words, as in “Okafor, Ife” Jr.
 - Only a note may follow a quoted name, or a date that comes after its name. So "Fri 2024-03-01 Ada"
   is refused. So is a line with only a list's bullet before its date: `-`, `–`, `—`, `*`, `+` or `•`.
 - Between a name and a date that follows it, the separators are spaces, tabs, commas, colons, dashes
@@ -56,9 +59,8 @@ None.
 - A word looks like a date only if all of it is the three numbers, whose two joints needn't match. So
   `v1.2.3` and `(05/03/2024)` can be part of a name.
 - After a name that follows its date, a hyphen, en dash or em dash with an ordinary space on each side
-  begins a note, which may be empty. A dash without those spaces stays in the name. So does one inside
-  straight quotation marks, whether they're around the whole name or some of its words, as in
-  `Tom "Big - 6" nails`. On a line whose name comes first, a dash never begins a note.
+  begins a note, which may be empty. A dash without those spaces stays in the name. So does one in a
+  quoted name, or among words in straight quotation marks, as in `Tom "Big - 6" nails`. On a line whose name comes first, a dash never begins a note.
 - A hyphen, en dash or em dash is dropped if it stands between the date and the name, or after both
   with nothing more to follow. So "2024-03-12 – Tom", "2024-03-12 Tom –" and "Tom – 2024-03-12" are
   Tom.

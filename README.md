@@ -33,6 +33,7 @@ Each line is one entry, with a date and a name in either order. The lines can be
 
 Write a time by the 24-hour clock, just after its date, with an offset and not a zone's name. Put a
 name in quotation marks if it has a comma or a dash between spaces, or looks like part of a time.
+A name that opens a quotation mark has to close it. `“Big” Tom` is a name, marks included.
 An unquoted name with a time in it is refused, whatever surrounds the time, as in `Ada (18:30)`.
 A hyphen or a long dash between the date and the name, or after both, is dropped, and one by itself
 is no name. Between the date and the name, a no-break space counts as a space, and a dash may have
@@ -53,6 +54,7 @@ can't be read or written, gives exit code 2. To type the lines at a terminal, na
 
 Some lines may not be read as you meant them:
 - Any other words before a date, such as `1.` or `5 March Ben - back on`, are a name.
+- Only straight or “curly” double marks quote a name, so `‘Okafor, Ife’` is cut at its comma.
 - A dash that touches a name is part of it, as in `2024-03-01 -Ada`. A dash after the date doesn't
   stand for a missing name, so `2024-03-01 - weeded` goes to weeded.
 - `10:00-11:00` is a time with an offset, and not a range.

@@ -25,6 +25,11 @@ pub table Problem | message: LogLine {
   unsafe_name     | "the name has a control character in it"
 }
 
+table Quotes | open: Str | close: Str {
+  straight   | `"`       | `"`
+  curly      | "“"       | "”"
+}
+
 const byte_order_mark = "\u{feff}"
 pub const date_shape = "0000-00-00"
 const padding = ascii_set(" \t,\"")
@@ -144,6 +149,7 @@ fn find_date(line: Str) -> Size? {
     if not has_shape(line.bytes[start..], date_shape) { continue }
     if start == 0 or padding.has(line[start - 1]) { return start }
     if last_char(line[..start]) is some(c) and is_no_break_space(c) { return start }
+    if line.trim_start().starts_with("“") and line[..start].ends_with("”") { return start }
   }
 
   none
@@ -378,19 +384,27 @@ fn is_like_a_date(word: Str) -> Bool {
     and numbers.all(number => not number.is_empty() and number.skip(0, digits) == number.size)
 }
 
-// Returns the name and what follows it, if the field begins with a name in quotation marks.
+// Returns the name and what follows it, if the field begins with a whole name in quotation marks.
 fn cut_quoted_name(field: Str, allows_dashed_note: Bool) -> (Text, Str)? {
-  (inside, rest) = unquote(try field.strip_prefix("\""))
-  if not is_field_end(if allows_dashed_note { before_dashed_note(rest) } else { rest }) {
-    fail Problem.stray_words
+  marks = try Quotes.all.first_where(marks => field.starts_with(marks.open))
+  (inside, rest) = unquote(field, marks)
+  if is_field_end(if allows_dashed_note { before_dashed_note(rest) } else { rest }) {
+    return (checked_name(inside), rest)
   }
 
-  (checked_name(inside), rest)
+  // Curly marks may be around just the first words, as in “Big” Tom.
+  if marks is :curly { none } else { fail Problem.stray_words }
+}
+
+// Whether all that's left of a name is its words in curly marks, or only the start of those.
+fn ends_within_marks(name: Str) -> Bool {
+  name.starts_with(Quotes.curly.open) and (unquote(name, :curly).1.is_empty() catch _ { true })
 }
 
 fn unquoted_name(cell: Str) -> Text {
-  bare = without_trailing_dash(cell.trim().trim_suffix(":"))
-  if is_dash(unicode.trim(bare)) { fail Problem.no_name }
+  bare = unicode.trim(without_trailing_dash(cell.trim().trim_suffix(":")))
+  if is_dash(bare) { fail Problem.no_name }
+  if ends_within_marks(bare) { fail Problem.stray_words }
   if mentions_a_time(bare) { fail Problem.unclear_time }
   checked_name(bare)
 }
@@ -407,13 +421,21 @@ fn checked_name(raw: Str) -> Text {
   name
 }
 
-// Returns what's inside the quotation marks, and what follows them.
-fn unquote(text: Str) -> (Text, Str) {
-  var name = "", rest = text
+// Returns what's inside the marks that the text begins with, and what follows them. A closing mark
+// is part of the name if it's doubled, or if it ends a nickname, as in “Tom “Big” Lee”.
+fn unquote(text: Str, marks: Quotes) -> (Text, Str) {
+  var name = "", rest = text.trim_prefix(marks.open), nested = 0
   loop {
-    (piece, some(after)) = rest.cut('"') else fail Problem.unclosed_quote
+    (piece, some(after)) = rest.cut_text(marks.close) else fail Problem.unclosed_quote
     name.add(piece)
-    rest = after.strip_prefix("\"") else return (name, after)
-    name.add("\"")
+    nested += piece.count(marks.open)
+    if nested > 0 {
+      nested -= 1
+      rest = after
+    } else {
+      rest = after.strip_prefix(marks.close) else return (name, after)
+    }
+
+    name.add(marks.close)
   }
 }

@@ -38,6 +38,10 @@ test "a time of day, with or without an offset" {
 
 expect "{parse("2024-02-29 23:30-10 Zoe").date}" == "2024-02-29"
 expect parse(`2024-03-01,"May, ""Aunt"": yes",x`).name == `May, "Aunt": yes`
+expect parse("2024-03-01 “Lee, Tom “Big” 6””” - dug").name == "Lee, Tom “Big” 6”"
+expect parse("“Ada”2024-03-01").name == "Ada"
+expect parse(`2024-03-01 “Ada"`) fails :unclosed_quote
+expect parse("2024-03-01 {each("“Okafor, Ife” Jr", "“Ada” -,beans")}") fails :stray_words
 expect parse("2024-03-01 ሰላም").name == "ሰላም"
 expect parse("2024-03-01 @ada:example.org: hello").name == "@ada:example.org"
 expect parse("2024-03-01 10:00 Amy").name == "Amy"
