@@ -394,3 +394,10 @@ test "names in curly quotation marks aren't cut at a comma" with scenarios {
     expect_refusal(run_command("", input: "{typed}\n2024-03-19 “Okafor, Cy"), 1, "line 7")
   })
 }
+
+test "a line with a bullet before its name is named" with scenarios {
+  with_tool(() => {
+    listed = "+44 7700 900123, 2024-02-28\n- Ben 2024-03-01\n2024-03-05 Ben\n"
+    expect_refusal(run_command("", input: listed), 1, "line 2")
+  })
+}
