@@ -2,7 +2,7 @@
 // built from what it means, so the test knows the right answer without asking the program.
 import unicode
 import ./entries { Problem }
-import ./written { Note, Spelling }
+import ./written { Note, Rows, Spelling }
 
 type Reading = entry(at: Moment, name: Text) | refused(Problem) | skipped
 
@@ -334,4 +334,31 @@ test "a name that's accepted never ends before the curly mark that it opens with
 test "other quotation marks are part of the name" (when: When, note: Note) {
   name = each("“Big” Tom", "Tom “Big”", "“Big” Tom “Jr”", "Tom “Big", "‘Tom’", "«Tom»", "„Tom“")
   for line in lines_with(name, when, note) { expect read(line) == march_by(name) }
+}
+
+table Bullet | typed: Str {
+  hyphen     | "-"
+  en         | "–"
+  em         | "—"
+  star       | "*"
+  plus       | "+"
+  dot        | "•"
+}
+
+test "a line that begins with a bullet is refused, however it's indented and whatever follows" (
+  indent: List<Blank>,
+  bullet: Bullet,
+  gap: Blank,
+  rows: Rows,
+  text: Text,
+) {
+  for rest in written.lines(rows) + ["Ben 2024-03-05", "2024-03-05", "{text} 2024-03-05"] {
+    expect read("{typed(indent)}{bullet.typed}{gap.typed}{rest}") is :refused(_)
+  }
+}
+
+test "a bullet's mark may begin a name if no space follows it, or if it's quoted" (bullet: Bullet) {
+  expect read("{bullet.typed}44 7700 900123, 2024-03-05")
+    == march_by("{bullet.typed}44 7700 900123")
+  expect read("\"{bullet.typed} Ben\" 2024-03-05") == march_by("{bullet.typed} Ben")
 }
