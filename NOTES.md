@@ -53,7 +53,9 @@ None.
   more of the name follows its opening curly words, it's an unquoted name, and is refused if a note
   would begin among those words, as in “Okafor, Ife” Jr.
 - Only a note may follow a quoted name, or a date that comes after its name. So "Fri 2024-03-01 Ada"
-  is refused. So is a line with only a list's bullet before its date: `-`, `–`, `—`, `*`, `+` or `•`.
+  is refused.
+- A line that begins with a list's bullet is refused, however it's indented. A bullet is `-`, `–`, `—`,
+  `*`, `+` or `•`, and then a tab or any kind of space.
 - Between a name and a date that follows it, the separators are spaces, tabs, commas, colons, dashes
   and straight quotation marks, as in `"Ben","","2024-09-01"`. Anything else there is a note.
 - A word looks like a date only if all of it is the three numbers, whose two joints needn't match. So

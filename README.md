@@ -37,8 +37,8 @@ A name that opens a quotation mark has to close it. `“Big” Tom` is a name, m
 An unquoted name with a time in it is refused, whatever surrounds the time, as in `Ada (18:30)`.
 A hyphen or a long dash between the date and the name, or after both, is dropped, and one by itself
 is no name. Between the date and the name, a no-break space counts as a space, and a dash may have
-spaces or tabs around it. One that comes before the date as a list's bullet, as in
-`– 2024-03-01: Ben`, is refused.
+spaces or tabs around it. A line that begins with a list's bullet, as `- Ben 2024-03-01` does, is
+refused.
 
 When the name comes first, only separators may stand between it and the date. So `Ben: 2024-09-01` is
 good, and `Ben: back on 2024-09-01` is refused. So is an unquoted name before the date with a word

@@ -94,13 +94,13 @@ fn read_date_first(after: Str) -> (Duration, Text) {
   (since_midnight, read_name_after_date(after[after.first_chars(lead.char_count()).size..]))
 }
 
-// In "Fri 2024-03-01 Ada" or "- 2024-03-01: Ada", what comes first isn't the name.
+// In "Fri 2024-03-01 Ada" or "- Ada 2024-03-01", what comes first isn't the name.
 fn read_name_first(before: Str, after: Str) -> (Duration, Text) {
   (since_midnight, rest) = read_time(before_colon_note(after), is_name_next: false)
-  spaced = with_ordinary_spaces(before, is_any_space)
-  is_bullet = spaced.trim() is "-" | "–" | "—" | "*" | "+" | "•"
-  if is_bullet or not is_field_end(rest.trim_prefix("\"")) { fail Problem.stray_words }
+  has_bullet = cut_first_word(before).0 is "-" | "–" | "—" | "*" | "+" | "•"
+  if has_bullet or not is_field_end(rest.trim_prefix("\"")) { fail Problem.stray_words }
 
+  spaced = with_ordinary_spaces(before, is_any_space)
   (since_midnight, read_name_before_date(spaced.trim_suffix(" \"")))
 }
 
@@ -307,8 +307,12 @@ fn next_field(text: Str) -> Str {
 
 // Returns none unless the first word is a dash.
 fn after_leading_dash(text: Str) -> Str? {
-  (word, rest) = unicode.split_prefix_where(after_blanks(text), c => not c.is_space())
+  (word, rest) = cut_first_word(text)
   if is_dash(word) { after_blanks(rest) } else { none }
+}
+
+fn cut_first_word(text: Str) -> (Str, Str) {
+  unicode.split_prefix_where(after_blanks(text), c => not c.is_space())
 }
 
 fn after_blanks(text: Str) -> Str { unicode.split_prefix_where(text, c => c.is_space()).1 }
