@@ -401,3 +401,22 @@ test "a line with a bullet before its name is named" with scenarios {
     expect_refusal(run_command("", input: listed), 1, "line 2")
   })
 }
+
+test "a number that a phone wrote with another hyphen can be renamed" with scenarios {
+  with_tool(() => {
+    exported = "[3/1/24, 9:00:00 AM] Mary-Jane: hi\n"
+      + "[3/4/24, 6:30:00 PM] \u{202a}+1\u{a0}(555)\u{a0}010\u{2011}0199\u{202c}: new phone\n"
+      + "[3/9/24, 8:00:00 AM] Mary\u{2010}Jane: hello\n"
+      + "[3/15/24, 7:15:00 PM] Mary-Jane: again\n"
+      + "[3/16/24, 9:00:00 AM] Ruth: yes\n"
+    plain = """
+      2024-03-01 09:00 Mary-Jane
+      2024-03-04 18:30 Ruth
+      2024-03-09 08:00 Mary-Jane
+      2024-03-15 19:15 Mary-Jane
+      2024-03-16 09:00 Ruth
+      """
+    expect run_command(`--chat --rename "+1 (555) 010-0199=Ruth"`, input: exported)
+      == chat_result(plain, "messages: 5, notices: 0, other lines: 0")
+  })
+}
