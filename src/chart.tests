@@ -80,6 +80,7 @@ table Member | typed: Str                | reads: Str {
   shouted    | "ALEXANDRA ZANE"          | "ALEXANDRA…"
   straight   | "O'Neil-Smith"            | "O'Neil-Sm…"
   curly      | "O’Neil-Smythe"           | "O'Neil-Sm…"
+  no_break   | "O'Neil\u{2011}Smart"     | "O'Neil-Sm…"
   wide       | "火火火火火山"            | "火火火火…"
   wider      | "火火火火水火火火火火火火火火火火火火火火火火火火火火火火火火火" | "火火火火…"
   tom        | "Tom"                     | "Tom"
@@ -111,7 +112,7 @@ test "every lane has a label that no other has, or else its person's whole name 
     expect (above.size > 1) == (is_shared and unicode.display_width(name) > width)
 
     label = text_of(lines[at + 1]).cut_text("║").0.trim().replace("’", "'").replace("\u{200b}", "")
-    expect label == if is_shared { "" } else { member.reads }
+    expect label.replace("\u{2011}", "-") == if is_shared { "" } else { member.reads }
     at += 2
     for line in lines[start..at] {
       expect print.width_of(line) == width

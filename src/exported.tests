@@ -12,6 +12,8 @@ table Sender | person: Str | typed: Str                      | shown: Str {
   curly      | "o'neil"    | "o’neil,  Ife"                  | "o’neil, Ife"
   plot       | "plot"      | `"Ann" - 10:00`                 | `"Ann" - 10:00`
   number     | "number"    | "\u{202a}+44\u{a0}7700\u{202c}" | "+44 7700"
+  hyphen     | "010-0199"  | "010-0199"                      | "010-0199"
+  no_break   | "010-0199"  | "010\u{2011}0199"               | "010\u{2011}0199"
 }
 
 type Phone = dashed | bracketed | year_first

@@ -18,6 +18,9 @@ pub table Spelling | person: Str  | typed: Str          | shown: Str {
   leading_hash     | "hash first" | `"#2"`              | "#2"
   heading_word     | "day"        | "Day"               | "Day"
   hyphenated       | "mary-jane"  | "Mary-Jane"         | "Mary-Jane"
+  true_hyphen      | "mary-jane"  | "Mary\u{2010}Jane"  | "Mary\u{2010}Jane"
+  no_break_hyphen  | "mary-jane"  | "mary\u{2011}jane"  | "mary\u{2011}jane"
+  en_dash          | "mary en"    | "Mary–Jane"         | "Mary–Jane"
   quoted_dash      | "plot"       | `"Ann - plot 4"`    | "Ann - plot 4"
   oneil            | "o'neil"     | "O'Neil"            | "O'Neil"
   oneil_curly      | "o'neil"     | "o’neil"            | "o’neil"
