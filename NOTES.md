@@ -86,8 +86,8 @@ None.
   that isn't in src/time_words.stet. In a CSV note of several lines, a line such as
   "see you 2024-05-01" is an entry.
 - Names that differ only in case or spacing are one person, shown by their commonest spelling.
-  In deciding who is who, ’ counts as ', and U+00AD, U+200B to U+200D, U+2060, U+FE0F and U+FEFF are
-  ignored. Accents tell people apart. A repeated line is another push.
+  In deciding who is who, ’ counts as ', U+2010 and U+2011 count as -, and U+00AD, U+200B to U+200D,
+  U+2060, U+FE0F and U+FEFF are ignored. Accents tell people apart. A repeated line is another push.
 - Big letters cover A to Z and digits. They drop accents and symbols, and the caption has the name
   as written. A headliner whose name can't be drawn (another script, no letter or digit, or too
   long), or a tie of more than three, goes on a gold plaque, and then everything else is in ordinary
@@ -103,8 +103,8 @@ None.
   many of them as fit, from the top of the whole bill.
 - A lane's label is its name, cut to ten columns. Labels that would read the same are left blank, and
   each whole name is just above its lane, in its color, from the labels' first column, and wrapped at
-  the chart's width. A curly apostrophe or an ignored character doesn't tell labels apart, but case
-  does. The picture's labels are only cut, so two of those can be the same.
+  the chart's width. A curly apostrophe, a kind of hyphen or an ignored character doesn't tell labels
+  apart, but case does. The picture's labels are only cut, so two of those can be the same.
 - A plain record with no entries in it, such as an empty file, counts as no data.
 
 ### Chats

@@ -45,8 +45,9 @@ good, and `Ben: back on 2024-09-01` is refused. So is an unquoted name before th
 like `2024-3-5` or `05/03/2024`: three numbers joined by `-`, `/` or `.`, with one or two digits in
 the middle one.
 
-Names are one person if they differ only in case, spacing, a curly apostrophe, or a common invisible
-character such as a zero-width space. The poster shows the commonest spelling.
+Names are one person if they differ only in case, spacing, a curly apostrophe, the kind of hyphen
+(`-`, U+2010 or U+2011), or a common invisible character such as a zero-width space. The poster shows
+the commonest spelling.
 
 Blank lines, lines that begin with `#` and a heading such as `date,name` are skipped. Any other line
 that can't be read is named, and there's no poster (exit code 1). A wrong option, or a file that

@@ -8,13 +8,18 @@ pub fn name_key(name: Str) -> Text { unicode.name_key(fold(name)) }
 pub fn fold(text: Str) -> Text {
   var seen = ""
   for c in text.chars {
-    if not is_unseen(c) {
-      seen.push_char(if c == '’' { '\'' } else { c })
-    }
+    if not is_unseen(c) { seen.push_char(as_typed(c)) }
   }
 
   // An unseen character may have stood between two spaces, or between a letter and its accent.
   unicode.nfc(unicode.words(seen).join(" "))
+}
+
+// The character on a keyboard that looks the same.
+table as_typed(c: Char) -> Char {
+  '’'                      => '\''
+  '\u{2010}' or '\u{2011}' => '-'
+  else                     => c
 }
 
 // The soft hyphen, the zero-width spaces and joiners, and the mark that asks for an emoji.
