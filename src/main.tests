@@ -420,3 +420,10 @@ test "a number that a phone wrote with another hyphen can be renamed" with scena
       == chat_result(plain, "messages: 5, notices: 0, other lines: 0")
   })
 }
+
+test "a real date with a semicolon after it isn't called impossible" with scenarios {
+  with_tool(() => {
+    reason = "line 1: expected a space, a comma or a tab after the date"
+    expect_refusal(run_command("", input: "2024-03-12;Tom\n"), 1, reason)
+  })
+}
