@@ -1,5 +1,6 @@
 // Each test draws lines of one kind that could give a push to the wrong person or moment. A line is
 // built from what it means, so the test knows the right answer without asking the program.
+import time
 import unicode
 import ./entries { Problem }
 import ./written { Note, Rows, Spelling }
@@ -361,4 +362,23 @@ test "a bullet's mark may begin a name if no space follows it, or if it's quoted
   expect read("{bullet.typed}44 7700 900123, 2024-03-05")
     == march_by("{bullet.typed}44 7700 900123")
   expect read("\"{bullet.typed} Ben\" 2024-03-05") == march_by("{bullet.typed} Ben")
+}
+
+type Month = Int where 0 <= it <= 13
+type Day = Int where 0 <= it <= 32
+
+test "a date is called impossible just when it is, whatever follows it" (
+  month: Month,
+  day: Day,
+  text: Text,
+) {
+  date = "2024-{month.zero_pad(2)}-{day.zero_pad(2)}"
+  is_real = time.Date.of(2024, month, day) is not none
+  for rest in [";Tom", "Tom", ".", "|Tom", " Tom", text.replace("\r", "")] {
+    // Another digit is more of the day.
+    is_impossible = not is_real or rest.get(0) is '0'..='9'
+    for line in ["{date}{rest}", "Tom {date}{rest}"] {
+      expect (read(line) == :refused(:bad_date)) == is_impossible
+    }
+  }
 }
