@@ -73,6 +73,9 @@ None.
   begins a note.
 - A name that looks like the rest of a time needs quotation marks before any note, so
   "2024-03-01,2:30,pm - Ben" is refused.
+- A real date that runs into anything but a time or a separator, as in "2024-03-12;Tom", is refused
+  with "expected a space, a comma or a tab after the date". If it runs into a digit that begins no
+  time, there's no such date.
 - Lines end with LF or CR LF. In a plain record, a carriage return inside a line is refused, even in
   a note or a comment.
 - A heading or a byte-order mark is skipped on any line, so records can be sorted or joined. A line

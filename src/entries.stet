@@ -14,6 +14,7 @@ pub table Problem | message: LogLine {
   early_note      | "expected a date such as 2024-03-01 just after the name; a note has to follow them both"
   dated_heading   | "this could be a heading or an entry; to skip it, begin it with #"
   bad_date        | "there's no such date"
+  no_separator    | "expected a space, a comma or a tab after the date"
   no_stamp        | "a chat begins with a stamp, such as 12/03/2024, 18:30 - or [3/12/24, 6:30 PM]"
   other_order     | "there's no such date in the order of day and month that --dates or an earlier line gave"
   no_such_time    | "there's no such time"
@@ -175,7 +176,8 @@ fn is_shaped(text: Str, shapes: [Text]) -> Bool {
 fn read_time(text: Str, is_name_next: Bool) -> (Duration, Str) {
   clock = text.strip_prefix("T") else text[text.skip(0, padding)..]
   if not (has_shape(clock, "0:") or has_shape(clock, "00:")) {
-    if not is_word_end(text) { fail Problem.bad_date }
+    if has_shape(text, "0") { fail Problem.bad_date }  // Its day has a third digit.
+    if not is_word_end(text) { fail Problem.no_separator }
     return (0s, text)
   }
 
