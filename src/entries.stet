@@ -91,7 +91,9 @@ fn read_date_first(after: Str) -> (Duration, Text) {
   // A no-break space counts as a space only as far as the name. After that, it begins no note.
   spaced = with_ordinary_spaces(after, is_no_break_space)
   (since_midnight, rest) = read_time(spaced, is_name_next: true)
-  lead = spaced[..spaced.size - next_field(rest).size]
+  field = next_field(rest)
+  if field.starts_with(": ") { fail Problem.no_name }
+  lead = spaced[..spaced.size - field.size]
   (since_midnight, read_name_after_date(after[after.first_chars(lead.char_count()).size..]))
 }
 

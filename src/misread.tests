@@ -166,7 +166,9 @@ test "between the date and the name, a no-break space counts as a space" (
 ) {
   name = spelling.typed
   for space in ["\u{a0}", "\u{202f}", "\u{2007}"] {
-    for gap in [" ", "  ", " , ", ": ", " 9:30 ", " 9:30 +0300 ", " 9:30 UTC ", " 9:30 EST "] {
+    for gap in [
+      " ", "  ", " , ", ": ", " : ", " 9:30 ", " 9:30 +0300 ", " 9:30 UTC ", " 9:30 EST ",
+    ] {
       other = gap.replace(" ", space)
       expect read("2024-03-05{other}{name}{note.typed}")
         == read("2024-03-05{gap}{name}{note.typed}")
@@ -195,6 +197,7 @@ table Wrapping | open: Str    | close: Str {
   starred      | "*"          | "*"
   underlined   | "_"          | "_"
   hyphen       | "-"          | ""
+  dashed       | "–"          | "—"
   stopped      | ""           | "."
   alarm        | "⏰\u{fe0f}" | ""
 }

@@ -30,7 +30,8 @@ pub fn is_am_or_pm(word: Str) -> Bool {
 
 // Returns the rest of the text, if it begins with a word such as pm, (P.M.) or p. m.
 pub fn after_am_or_pm(text: Str) -> Str? {
-  word = unicode.split_prefix_where(text, is_decoration).1.trim_prefix("-")
+  undecorated = unicode.split_prefix_where(text, is_decoration).1
+  word = undecorated.trim_prefix("-").trim_prefix("–").trim_prefix("—")
   if word.get(0) is not 'a' | 'A' | 'p' | 'P' { return none }
   is_dotted = word.get(1) is '.'
   last = unicode.split_prefix_where(word[1..], c => is_dotted and (c == '.' or c.is_space())).1
