@@ -31,6 +31,8 @@ table Quotes | open: Str | close: Str {
   curly      | "“"       | "”"
 }
 
+const dashes: List<Text> = ["-", "–", "—"]
+const bullets: List<Text> = dashes + ["*", "+", "•"]
 const byte_order_mark = "\u{feff}"
 pub const date_shape = "0000-00-00"
 const padding = ascii_set(" \t,\"")
@@ -94,13 +96,14 @@ fn read_date_first(after: Str) -> (Duration, Text) {
   field = next_field(rest)
   if field.starts_with(": ") { fail Problem.no_name }
   lead = spaced[..spaced.size - field.size]
-  (since_midnight, read_name_after_date(after[after.first_chars(lead.char_count()).size..]))
+  start = if spaced == after { lead.size } else { after.first_chars(lead.char_count()).size }
+  (since_midnight, read_name_after_date(after[start..]))
 }
 
 // In "Fri 2024-03-01 Ada" or "- Ada 2024-03-01", what comes first isn't the name.
 fn read_name_first(before: Str, after: Str) -> (Duration, Text) {
   (since_midnight, rest) = read_time(before_colon_note(after), is_name_next: false)
-  has_bullet = cut_first_word(before).0 is "-" | "–" | "—" | "*" | "+" | "•"
+  has_bullet = after_leading_mark(before, bullets) is not none
   if has_bullet or not is_field_end(rest.trim_prefix("\"")) { fail Problem.stray_words }
 
   spaced = with_ordinary_spaces(before, is_any_space)
@@ -116,8 +119,6 @@ fn with_ordinary_spaces(text: Str, counts_as_space: fn(Char) -> Bool) -> Text {
 fn is_any_space(c: Char) -> Bool { c.is_space() and c != '\t' }
 
 fn is_no_break_space(c: Char) -> Bool { c is '\u{a0}' | '\u{2007}' | '\u{202f}' }
-
-fn is_dash(text: Str) -> Bool { text is "-" | "–" | "—" }
 
 // Whether nothing follows but a note, or the dash that leads to a date.
 fn is_field_end(rest: Str) -> Bool {
@@ -143,7 +144,10 @@ fn is_one_of(cell: Str, words: [Text]) -> Bool {
 
 // Makes text that a person typed fit for the poster, or returns none if it could upset a terminal.
 fn tidy(text: Str) -> Text? {
-  tidied = unicode.nfc(unicode.words(text).join(" "))
+  // Most names need nothing done, which is much quicker to see than to do.
+  is_tidy =
+    text.bytes.all(byte => byte is ' '..='~') and text.trim() == text and not text.contains("  ")
+  tidied: Text = if is_tidy { text } else { unicode.nfc(unicode.words(text).join(" ")) }
   if tidied.chars.any(c => c.is_unsafe_to_print()) { none } else { tidied }
 }
 
@@ -152,7 +156,7 @@ fn find_date(line: Str) -> Size? {
     if not has_shape(line.bytes[start..], date_shape) { continue }
     if start == 0 or padding.has(line[start - 1]) { return start }
     if last_char(line[..start]) is some(c) and is_no_break_space(c) { return start }
-    if line.trim_start().starts_with("“") and line[..start].ends_with("”") { return start }
+    if line[..start].ends_with("”") and line.trim_start().starts_with("“") { return start }
   }
 
   none
@@ -265,7 +269,10 @@ fn is_more_time(word: Str, has_offset: Bool) -> Bool {
 
 // Whether the text has a date in it, or a time that no letter comes just before.
 fn mentions_a_time(text: Str) -> Bool {
-  if any at in 0..text.size { has_shape(text.bytes[at..], date_shape) } { return true }
+  if any at in 0..=text.size - date_shape.size { has_shape(text.bytes[at..], date_shape) } {
+    return true
+  }
+
   var at = 0
   while text[at..].find_in(digits) is some(to_number) {
     at += to_number
@@ -302,24 +309,20 @@ fn next_field(text: Str) -> Str {
   rest = text.trim_prefix("\"").trim_prefix(":")
   at = rest.skip(0, " ")
   field = if rest.get(at) is ',' | '\t' { rest[at + 1..] } else { rest[at..] }
-  undashed = after_leading_dash(field) else return field[field.skip(0, " ")..]
+  undashed = after_leading_mark(field, dashes) else return field[field.skip(0, " ")..]
 
   // A second dash stands for the name, or begins a note where the name should be.
-  if after_leading_dash(undashed) is not none { fail Problem.no_name }
+  if after_leading_mark(undashed, dashes) is not none { fail Problem.no_name }
   undashed
 }
 
-// Returns none unless the first word is a dash.
-fn after_leading_dash(text: Str) -> Str? {
-  (word, rest) = cut_first_word(text)
-  if is_dash(word) { after_blanks(rest) } else { none }
+// Returns none unless the first word is one of the marks.
+fn after_leading_mark(text: Str, marks: [Text]) -> Str? {
+  words = unicode.split_prefix_where(text, c => c.is_space()).1
+  mark = try marks.first_where(mark => words.starts_with(mark))
+  (blanks, rest) = unicode.split_prefix_where(words[mark.size..], c => c.is_space())
+  if blanks.is_empty() and not rest.is_empty() { none } else { rest }
 }
-
-fn cut_first_word(text: Str) -> (Str, Str) {
-  unicode.split_prefix_where(after_blanks(text), c => not c.is_space())
-}
-
-fn after_blanks(text: Str) -> Str { unicode.split_prefix_where(text, c => c.is_space()).1 }
 
 fn without_trailing_dashes(text: Str) -> Str {
   var kept = text
@@ -386,6 +389,7 @@ fn is_separator(c: Char) -> Bool { c.is_space() or c is ',' | ':' | '"' | '-' | 
 
 // Recognizes 2024-3-5 and 05/03/2024, but not a phone number such as 555-010-0199.
 fn is_like_a_date(word: Str) -> Bool {
+  if word.find_in(date_joints) is none { return false }
   numbers = word.split_in(date_joints)
   numbers.size == 3
     and numbers[1].size <= 2
@@ -411,7 +415,7 @@ fn ends_within_marks(name: Str) -> Bool {
 
 fn unquoted_name(cell: Str) -> Text {
   bare = unicode.trim(without_trailing_dash(cell.trim().trim_suffix(":")))
-  if is_dash(bare) { fail Problem.no_name }
+  if dashes.any(dash => dash == bare) { fail Problem.no_name }
   if ends_within_marks(bare) { fail Problem.stray_words }
   if mentions_a_time(bare) { fail Problem.unclear_time }
   checked_name(bare)
