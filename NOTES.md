@@ -1,7 +1,9 @@
 # Notes
 
 ## Open questions about the spec
-None.
+- **Does rule 16 cover a dash that touches the name, as in "2024-03-12 -Tom" or "Tom- 2024-03-12"?**
+  It's taken to be in the name, and not between the date and the name, so those go to -Tom and Tom-.
+  Dropping it would join -Tom to Tom, even where they're two people.
 
 ## Rules that must always hold
 1. My figure is how much longer the furnace would have stood cold with my entries gone and nothing
@@ -62,13 +64,14 @@ None.
   `v1.2.3` and `(05/03/2024)` can be part of a name.
 - After a name that follows its date, a hyphen, en dash or em dash with an ordinary space on each side
   begins a note, which may be empty. A dash without those spaces stays in the name. So does one in a
-  quoted name, or among words in straight quotation marks, as in `Tom "Big - 6" nails`. On a line whose name comes first, a dash never begins a note.
+  quoted name, or among words in straight quotation marks, as in `Tom "Big - 6" nails`. On a line whose
+  name comes first, a dash never begins a note.
 - A hyphen, en dash or em dash is dropped if it stands between the date and the name, or after both
   with nothing more to follow. So "2024-03-12 – Tom", "2024-03-12 Tom –" and "Tom – 2024-03-12" are
   Tom.
-- The dash between them may have any number of tabs and spaces of any kind around it. If it touches the
-  name, as in "2024-03-12 -Tom", it's part of the name. Before a date, several such dashes are all
-  dropped. After a date, a second one means that there's no name, as in "2024-03-12 - - weeded".
+- The dash between them may have any number of tabs and spaces of any kind around it. Between an
+  unquoted name and a later date, several are all dropped. After a date, a second one means that
+  there's no name, as in "2024-03-12 - - weeded".
 - The no-break spaces are U+00A0, U+2007 and U+202F. Before the date, any kind of space after a colon
   begins a note.
 - A name that looks like the rest of a time needs quotation marks before any note, so

@@ -33,8 +33,10 @@ Each line is one entry, with a date and a name in either order. The lines can be
 
 Write a time by the 24-hour clock, just after its date, with an offset and not a zone's name. Put a
 name in quotation marks if it has a comma or a dash between spaces, or looks like part of a time.
-A name that opens a quotation mark has to close it. `“Big” Tom` is a name, marks included.
 An unquoted name with a time in it is refused, whatever surrounds the time, as in `Ada (18:30)`.
+Around a whole name, “curly” marks work as straight ones do, and have to be closed. `“Big” Tom` is a
+name, marks included.
+
 A hyphen or a long dash between the date and the name, or after both, is dropped, and one by itself
 is no name. Between the date and the name, a no-break space counts as a space, and a dash may have
 spaces or tabs around it. A line that begins with a list's bullet, as `- Ben 2024-03-01` does, is
@@ -58,6 +60,7 @@ Some lines may not be read as you meant them:
 - Only straight or “curly” double marks quote a name, so `‘Okafor, Ife’` is cut at its comma.
 - A dash that touches a name is part of it, as in `2024-03-01 -Ada`. A dash after the date doesn't
   stand for a missing name, so `2024-03-01 - weeded` goes to weeded.
+- An am or pm after a dash and a space is part of the name, as in `2024-03-01 2:30 - pm Ada`.
 - `10:00-11:00` is a time with an offset, and not a range.
 - A note's colon needs a space after it, so `Ben:hi` is a name. A weekday or a little-known zone
   between the date and the name becomes part of the name.
@@ -150,6 +153,9 @@ frame. The program would stop rather than print either.
 - Lines in each form above, with several spellings, offsets and notes, are read as they were meant.
   Some thirty other ways of writing a time are read rightly or refused. A note after a dash changes
   nothing, whatever it says.
+- A date in a note after a comma, a tab or a colon and a space never becomes the entry's date. A dash
+  with spaces or tabs around it, between the date and the name, never gives the push to anyone else.
+  Times in names and bullets are refused, and curly marks keep a name whole.
 - Chats from three kinds of phone, in either order, with a sender ignored and another renamed, give
   their plain record and the right counts, or are refused for the right reason.
 - The figures use floating point, and agree with separate plain models to a millisecond. The fitted
