@@ -377,11 +377,15 @@ test "a date is called impossible just when it is, whatever follows it" (
 ) {
   date = "2024-{month.zero_pad(2)}-{day.zero_pad(2)}"
   is_real = time.Date.of(2024, month, day) is not none
-  for rest in [";Tom", "Tom", ".", "|Tom", " Tom", "1", "0:", text.replace("\r", "")] {
-    // Another digit is more of the day, unless it begins a time, as in 2024-03-0118:30.
-    is_time = entries.has_shape(rest, "0:") or entries.has_shape(rest, "00:")
-    is_impossible = not is_real or (entries.has_shape(rest, "0") and not is_time)
-    for line in ["{date}{rest}", "Tom {date}{rest}"] {
+
+  // Blanks at the end of a line aren't read.
+  drawn = Text(text.replace("\r", "").trim_end())
+  for rest in [";Tom", "Tom", ".", "|Tom", " Tom", "1", "0:", "0: a", drawn] {
+    // When the name comes first, a colon and a space always begin a note.
+    for (line, next) in [("{date}{rest}", rest[..]), ("Tom {date}{rest}", rest.cut_text(": ").0)] {
+      // Another digit is more of the day, unless it begins a time, as in 2024-03-0118:30.
+      is_time = entries.has_shape(next, "0:") or entries.has_shape(next, "00:")
+      is_impossible = not is_real or (entries.has_shape(next, "0") and not is_time)
       expect (read(line) == :refused(:bad_date)) == is_impossible
     }
   }
