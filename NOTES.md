@@ -1,10 +1,5 @@
 # Notes
 
-## Open questions about the spec
-- **Does rule 16 cover a dash that touches the name, as in "2024-03-12 -Tom" or "Tom- 2024-03-12"?**
-  It's taken to be in the name, and not between the date and the name, so those go to -Tom and Tom-.
-  Dropping it would join -Tom to Tom, even where they're two people.
-
 ## Rules that must always hold
 1. My figure is how much longer the furnace would have stood cold with my entries gone and nothing
    else changed, over the true dates, at the half-life that the poster prints. It's never below
@@ -27,7 +22,7 @@
 14. Those named on the bill and the others add up to the whole crew, and their pushes add up to all
     the pushes.
 15. A date in a note after a comma, tab or colon never becomes my entry's date.
-16. A dash between my date and my name never changes who gets the push.
+16. A dash that stands apart from my name, between it and my date, never changes who gets the push.
 
 ## Other rules
 - The steady rate is a half-life. Unless `--half-life` gives it, it's fitted once, and never refitted
