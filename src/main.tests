@@ -1,5 +1,5 @@
 // These tests run the real main on a simulated machine.
-import server/scenarios { CommandResult, run_command }
+import server/scenarios { CommandResult, run_command, write_file }
 import ./samples { record_of }
 
 const letters = "2024-03-01 Ada\n2024-03-02 Ada\n2024-03-05 Ben\n2024-03-09 Ada\n"
@@ -71,6 +71,27 @@ test "with no data a crew is invented, and the poster says how to see it again" 
     expect run_command("--seed {rest.cut(')').0}") == first
     expect run_command("", has_terminal: true).stdout.contains("this crew is invented")
     expect not run_command("letters --seed 1").stdout.contains("crew is invented")
+  })
+}
+
+test "a seed invents the crew that it always has" with scenarios {
+  with_tool(() => {
+    rows = rows_of(run_command("--seed 3"))
+    expect rows.has("168 pushes of air by a crew of 6, 18 Mar 2023 to 28 Jan 2024")
+    expect rows.has("Without Selam, the furnace would have stood cold")
+    expect rows.has("▐ 31 DAYS 4 HOURS 11 MINUTES LONGER ▌")
+    expect rows.has("25 days 6 hours 24 minutes more cold without Hagos (3 pushes)")
+  })
+}
+
+test "a plaque is gold on red, and its figure red on gold" with scenarios {
+  with_tool(() => {
+    typed = "2024-03-01 10:00 ሰላም\n2024-03-01 10:02 ሰላም\n"
+      + "2024-03-01 10:10 Ben\n2024-03-01 10:20 Ben\n"
+    shown = run_command("--width 60 --half-life 90s --color always", input: typed).stdout
+    expect shown.contains("██    \u{1b}[0;1;38;5;220;48;5;88mሰ ላ ም\u{1b}")
+    expect shown.contains("▐\u{1b}[0;1;38;5;88;48;5;220m 6 MINUTES LONGER \u{1b}")
+    expect shown.contains("3 minutes more cold without Ben (2 pushes)")
   })
 }
 
@@ -267,6 +288,15 @@ test "--top can stop among the wrapped captions of a narrow bill" with scenarios
   })
 }
 
+test "--top 1 names both of a tie for the top" with scenarios {
+  with_tool(() => {
+    tied = "2024-01-01 Ben\n2024-01-01 Ada\n2024-02-01 Cy\n"
+    rows = rows_of(run_command("--width 60 --half-life 1d --top 1", input: tied)).join("\n")
+    expect rows.contains("Without any one of Ada and Ben, the furnace would\n")
+    expect rows.contains("with 2 pushes of air between them\n\nand 1 other, with 1 push of air\n")
+  })
+}
+
 test "--top counts a chat's people after ignoring and renaming" with scenarios {
   with_tool(() => {
     exported = """
@@ -423,7 +453,69 @@ test "a number that a phone wrote with another hyphen can be renamed" with scena
 
 test "a real date with a semicolon after it isn't called impossible" with scenarios {
   with_tool(() => {
-    reason = "line 1: expected a space, a comma or a tab after the date"
-    expect_refusal(run_command("", input: "2024-03-12;Tom\n"), 1, reason)
+    reason = "expected a space, a comma or a tab after the date"
+    expect_refusal(run_command("", input: "2024-03-12;Tom\n"), 1, "line 1: {reason}")
+    after_ada = "2024-03-01 Ada\n2024-03-12;Tom\n"
+    expect_refusal(run_command("", input: after_ada), 1, "line 2: {reason}")
+  })
+}
+
+test "a dash that touches a name is part of it" with scenarios {
+  with_tool(() => {
+    typed = "2024-03-01 Tom\n2024-03-04 -Tom\nTom- 2024-03-09\n2024-03-11 - Tom\n"
+      + "2024-03-17 Ann\u{a0}-\u{a0}plot 4\n2024-03-20 Tom\n"
+    meant = """
+      2024-03-01 Tom
+      2024-03-04 "-Tom"
+      2024-03-09 "Tom-"
+      2024-03-11 Tom
+      2024-03-17 "Ann - plot 4"
+      2024-03-20 Tom
+      """
+    expect run_command("", input: typed) == CommandResult { exit_code: 0, stdout: poster_of(meant) }
+  })
+}
+
+test "a spreadsheet's file is read, though not a time in its third column" with scenarios {
+  with_tool(() => {
+    typed = """
+      \u{feff}date,name,note
+      # spring
+
+      "2024-03-02T01:00+03:00","A. M. Lee","beans"
+      2024-03-04,Tom,18:30
+      #1 Dad,2024-03-05
+      2024-03-09 23:00:00 -0500 Tom
+      2024-03-12 09:30 UTC,"EST"
+      Tom,2024-03-15 7:05,back on 2024-09-01
+      """
+    meant = """
+      2024-03-02 01:00+03:00 "A. M. Lee"
+      2024-03-04 Tom
+      2024-03-09 23:00-05:00 Tom
+      2024-03-12 09:30 "EST"
+      2024-03-15 07:05 Tom
+      """
+    write_file("plot.csv", "{typed}\n".replace("\n", "\r\n"))
+    expect run_command("plot.csv") == CommandResult { exit_code: 0, stdout: poster_of(meant) }
+  })
+}
+
+test "a name isn't cut at a comma among its opening words in curly marks" with scenarios {
+  with_tool(() => {
+    typed = "2024-03-01 “Big” Tom\n2024-03-05 “Okafor, Ife” Jr\n"
+    expect_refusal(run_command("", input: typed), 1, "line 2: expected only a date and a name")
+  })
+}
+
+test "a pm is a name or a note only where it can't be more of the time" with scenarios {
+  with_tool(() => {
+    typed = """
+      2024-03-01,9:30,PM
+      Ben,2024-03-02,9:30,am on my way
+      2024-03-03 09:30:00 +0300 PM
+      2024-03-04,2:30,pm - Ben
+      """
+    expect_refusal(run_command("", input: typed), 1, "line 4: write the time like")
   })
 }
