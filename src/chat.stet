@@ -4,7 +4,9 @@ part proofs/chat
 import ./chat_line { Line }
 import ./entries { Entry }
 import ./people { Ignored, Renames }
-import ./record { BadLine, Record }
+import ./problems { BadLine, Problem }
+import ./record { Record }
+import ./safe_names { is_safe }
 import ./stamps { Order }
 
 pub data Settings {
@@ -44,7 +46,7 @@ pub fn parse(input: [u8], settings: Settings = Settings {}) -> Chat {
   }
 
   claim if succeeds {
-    every name in result.record.names { entries.is_safe(name) }
+    every name in result.record.names { is_safe(name) }
   }
 
   // A line that's named is the first bad one.
@@ -53,7 +55,7 @@ pub fn parse(input: [u8], settings: Settings = Settings {}) -> Chat {
   (written, orders) = read_lines(split_lines(input), settings.dates)
   lines = written.map(line => after_ignoring(line, settings.ignored))
   found = entries_in(lines, settled_order(lines, orders))
-  prove every entry in found { entries.is_safe(entry.name) }
+  prove every entry in found { is_safe(entry.name) }
   if found.is_empty() { fail Refusal.no_messages }
 
   settings.ignored.check_matched(written.filter_map(line => line.sender()))
@@ -76,7 +78,7 @@ fn read_lines(typed: [[u8]], given: Order?) -> (List<Line>, List<Order>) {
 
   claim if succeeds {
     every line in result.0 {
-      if line is :message(_, sender) { entries.is_safe(sender) }
+      if line is :message(_, sender) { is_safe(sender) }
     }
   }
 
@@ -89,7 +91,7 @@ fn read_lines(typed: [[u8]], given: Order?) -> (List<Line>, List<Order>) {
     invariant has_begun == any line in lines { line.stamp() is not none }
     invariant every order: Order { orders.has(order) == works(order, given, lines) }
     invariant every line in lines {
-      if line is :message(_, sender) { entries.is_safe(sender) }
+      if line is :message(_, sender) { is_safe(sender) }
     }
 
     number = at + 1
@@ -108,7 +110,7 @@ fn read_lines(typed: [[u8]], given: Order?) -> (List<Line>, List<Order>) {
 }
 
 // Says why a stamp ruled out the last order left.
-fn date_problem(stamp: stamps.Stamp) -> entries.Problem {
+fn date_problem(stamp: stamps.Stamp) -> Problem {
   if stamp.dmy is none and stamp.mdy is none { :bad_date } else { :other_order }
 }
 

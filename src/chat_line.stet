@@ -1,7 +1,8 @@
 // Reads one line of an exported chat. Only a sender has to be UTF-8, so that nothing that people
 // say can stop the poster.
 import unicode
-import ./entries { Problem }
+import ./problems { Problem }
+import ./safe_names { is_safe, whole_name }
 import ./stamps { Stamp }
 
 pub type Line = blank | continuation | notice(Stamp) | message(Stamp, sender: Text)
@@ -18,14 +19,14 @@ pub fn Line.sender(self) -> Text? {
 }
 
 pub fn read(bytes: [u8]) -> Line {
-  claim if succeeds and result is :message(_, sender) { entries.is_safe(sender) }
+  claim if succeeds and result is :message(_, sender) { is_safe(sender) }
 
   unmarked = without_marks(bytes)
   line = without_line_end(unmarked)
   if hides_a_stamp(line) { fail Problem.stray_return }
   (stamp, rest) = stamps.cut(line) else return if is_blank(line) { :blank } else { :continuation }
   sender = sender_in(rest) else return :notice(stamp)
-  :message(stamp, entries.whole_name(sender.utf8() else fail Problem.not_utf8))
+  :message(stamp, whole_name(sender.utf8() else fail Problem.not_utf8))
 }
 
 fn without_marks(bytes: [u8]) -> List<u8> {

@@ -1,30 +1,13 @@
 // Reads one line of a record: who did something, and when.
 import time
 import unicode
+import ./problems { Problem }
+import ./safe_names { checked_name, is_safe }
+import ./shapes { date_shape, digits, has_shape, is_shaped }
 import ./time_words
 
 // `date` is the date as it was written, which needn't be the date of `at` in UTC.
 pub data Entry { at: Moment, date: time.Date, name: Text }
-
-pub table Problem | message: LogLine {
-  not_utf8        | "the line isn't UTF-8"
-  stray_return    | "there's a carriage return inside the line; lines have to end with LF or CR LF"
-  no_date         | "expected a date such as 2024-03-01, and a name"
-  date_like_name  | "write the date like 2024-03-01; if a name only looks like a date, put it in quotation marks"
-  early_note      | "expected a date such as 2024-03-01 just after the name; a note has to follow them both"
-  dated_heading   | "this could be a heading or an entry; to skip it, begin it with #"
-  bad_date        | "there's no such date"
-  no_separator    | "expected a space, a comma or a tab after the date"
-  no_stamp        | "a chat begins with a stamp, such as 12/03/2024, 18:30 - or [3/12/24, 6:30 PM]"
-  other_order     | "there's no such date in the order of day and month that --dates or an earlier line gave"
-  no_such_time    | "there's no such time"
-  bad_time        | "expected a 24-hour time such as 14:30, 14:30:05 or 14:30:05+03:00"
-  unclear_time    | "write the time like 14:30+03:00, just after the date; if a name only looks like part of a time, put it in quotation marks"
-  no_name         | "there's a date but no name"
-  unclosed_quote  | "the name's quotation mark is never closed"
-  stray_words     | "expected only a date and a name; a note needs a comma, a tab or a colon before it"
-  unsafe_name     | "the name has a control character in it"
-}
 
 table Quotes | open: Str | close: Str {
   straight   | `"`       | `"`
@@ -34,12 +17,10 @@ table Quotes | open: Str | close: Str {
 const dashes: List<Text> = ["-", "–", "—"]
 const bullets: List<Text> = dashes + ["*", "+", "•"]
 const byte_order_mark = "\u{feff}"
-pub const date_shape = "0000-00-00"
 const padding = ascii_set(" \t,\"")
 const spaces_and_quotes = ascii_set(" \"")
 const separators = ascii_set("\t,")
 const spaces_and_separators = ascii_set(" \t,")
-const digits = ascii_set("0123456789")
 const date_joints = ascii_set("-/.")
 const time_chars = ascii_set("0123456789:.")
 const offset_chars = ascii_set("0123456789:")
@@ -60,11 +41,6 @@ pub fn read_line(bytes: [u8]) -> Entry? {
   if not is_heading(text) { return parse(line.trim_end()) }
   if find_date(text) is not none { fail Problem.dated_heading }
   none
-}
-
-// The name can't send a command to a terminal, break a line or turn the text around.
-pub spec fn is_safe(name: Str) -> Bool {
-  every c in name.chars { not c.is_unsafe_to_print() }
 }
 
 spec fn is_skipped(bytes: [u8]) -> Bool {
@@ -142,15 +118,6 @@ fn is_one_of(cell: Str, words: [Text]) -> Bool {
   words.any(other => word.equals_no_case_ascii(other))
 }
 
-// Makes text that a person typed fit for the poster, or returns none if it could upset a terminal.
-fn tidy(text: Str) -> Text? {
-  // Most names need nothing done, which is much quicker to see than to do.
-  is_tidy =
-    text.bytes.all(byte => byte is ' '..='~') and text.trim() == text and not text.contains("  ")
-  tidied: Text = if is_tidy { text } else { unicode.nfc(unicode.words(text).join(" ")) }
-  if tidied.chars.any(c => c.is_unsafe_to_print()) { none } else { tidied }
-}
-
 fn find_date(line: Str) -> Size? {
   for start in 0..=line.size - date_shape.size {
     if not has_shape(line.bytes[start..], date_shape) { continue }
@@ -160,21 +127,6 @@ fn find_date(line: Str) -> Size? {
   }
 
   none
-}
-
-// Whether the text begins with the shape, in which 0 stands for any digit.
-pub fn has_shape(text: [u8], shape: Str) -> Bool {
-  if text.size < shape.size { return false }
-  for at, wanted in shape.bytes {
-    matches = if wanted == '0' { text[at].is_digit() } else { text[at] == wanted }
-    if not matches { return false }
-  }
-
-  true
-}
-
-fn is_shaped(text: Str, shapes: [Text]) -> Bool {
-  shapes.any(shape => text.size == shape.size and has_shape(text, shape))
 }
 
 // Reads the time that may follow a date. Returns how long after midnight UTC it is, and the rest.
@@ -419,18 +371,6 @@ fn unquoted_name(cell: Str) -> Text {
   if ends_within_marks(bare) { fail Problem.stray_words }
   if mentions_a_time(bare) { fail Problem.unclear_time }
   checked_name(bare)
-}
-
-// Reads text that is all a name, whatever commas, dashes, quotation marks or times it has.
-pub fn whole_name(text: Str) -> Text {
-  if text.has('\r') or text.has('\n') { fail Problem.unsafe_name }
-  checked_name(text)
-}
-
-fn checked_name(raw: Str) -> Text {
-  name = tidy(raw) else fail Problem.unsafe_name
-  if unicode.display_width(name) == 0 { fail Problem.no_name }
-  name
 }
 
 // Returns what's inside the marks that the text begins with, and what follows them. A closing mark

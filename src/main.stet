@@ -9,6 +9,7 @@ import ./invent
 import ./people { Ignored, Renames }
 import ./poster { Design }
 import ./print
+import ./problems
 import ./record { Record }
 import ./stamps
 
@@ -134,7 +135,7 @@ fn main() -> u8 {
   options = cli.read<Options>(tool) catch e { return cli.report(e) }
   run(options) catch e {
     return match e {
-      record.BadLine(bad) => io.report(1, "{tool}: line {bad.number}: {bad.problem.message}")
+      problems.BadLine(bad) => io.report(1, "{tool}: line {bad.number}: {bad.problem.message}")
       chat.Refusal(refusal) => io.report(1, "{tool}: {refusal.message}")
       people.BadRename(bad) => io.report(2, "{tool}: {bad.message}")
       people.Unmatched(unmatched) => io.report(2, "{tool}: nobody is called {unmatched.name}")

@@ -2,7 +2,9 @@
 // built from what it means, so the test knows the right answer without asking the program.
 import time
 import unicode
-import ./entries { Problem }
+import ./entries
+import ./problems { Problem }
+import ./shapes { date_shape, has_shape }
 import ./written { Note, Rows, Spelling }
 
 type Reading = entry(at: Moment, name: Text) | refused(Problem) | skipped
@@ -60,7 +62,7 @@ test "a date in a note after a comma, a tab or a colon is never the entry's date
     }
 
     // A date that looks like one is noticed, however the note begins.
-    if entries.has_shape(other.typed(), entries.date_shape) { continue }
+    if has_shape(other.typed(), date_shape) { continue }
     for note in ["{opener.typed}2024-09-01", " - back on 2024-09-01"] {
       expect read("{name}{gap}{other.typed()}{note}") is :refused(_)
       expect read("{other.typed()}{gap}{name}{note}") is :refused(_)
@@ -384,8 +386,8 @@ test "a date is called impossible just when it is, whatever follows it" (
     // When the name comes first, a colon and a space always begin a note.
     for (line, next) in [("{date}{rest}", rest[..]), ("Tom {date}{rest}", rest.cut_text(": ").0)] {
       // Another digit is more of the day, unless it begins a time, as in 2024-03-0118:30.
-      is_time = entries.has_shape(next, "0:") or entries.has_shape(next, "00:")
-      is_impossible = not is_real or (entries.has_shape(next, "0") and not is_time)
+      is_time = has_shape(next, "0:") or has_shape(next, "00:")
+      is_impossible = not is_real or (has_shape(next, "0") and not is_time)
       expect (read(line) == :refused(:bad_date)) == is_impossible
     }
   }

@@ -1,6 +1,7 @@
 // What the command line says about who is who.
 import ./entries { Entry }
 import ./lookalikes { name_key }
+import ./safe_names { is_safe, whole_name }
 
 pub table BadRename | message: LogLine {
   no_equals         | "--rename takes OLD=NEW"
@@ -28,7 +29,7 @@ data Rename { old_name: Text, new_name: Text }
 
 // Each rename is kept under the key of its old name.
 pub type Renames { by_key: Map<Text, Rename> }
-  claim every _, rename in @by_key { entries.is_safe(rename.new_name) }
+  claim every _, rename in @by_key { is_safe(rename.new_name) }
 
 pub fn Renames.new() -> Renames { Renames { by_key: Map() } }
 
@@ -37,7 +38,7 @@ pub fn Renames.parse(arguments: [Text]) -> Renames {
   var by_key = Map<Text, Rename>()
   for argument in arguments {
     (old_name, some(typed)) = argument.cut('=') else fail BadRename.no_equals
-    new_name = entries.whole_name(typed) catch _ { fail BadRename.bad_name }
+    new_name = whole_name(typed) catch _ { fail BadRename.bad_name }
     key = name_key(old_name)
     if by_key.has(key) { fail BadRename.renamed_twice }
     by_key[key] = Rename { old_name, new_name }
@@ -50,8 +51,8 @@ pub fn Renames.parse(arguments: [Text]) -> Renames {
 pub fn Renames.apply(self, take found: List<Entry>) -> List<Entry> {
   claim succeeds == @all_match(found)
   claim if succeeds { result == @applied_to(found) }
-  claim if succeeds and every entry in found { entries.is_safe(entry.name) } {
-    every entry in result { entries.is_safe(entry.name) }
+  claim if succeeds and every entry in found { is_safe(entry.name) } {
+    every entry in result { is_safe(entry.name) }
   }
 
   if @by_key.is_empty() { return found }

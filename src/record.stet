@@ -6,6 +6,8 @@ import unicode
 import ./entries { Entry }
 import ./lookalikes { name_key }
 import ./people { Renames }
+import ./problems { BadLine }
+import ./safe_names { is_safe }
 
 // A position in a record's `names`.
 pub type Person = Size
@@ -22,8 +24,6 @@ spec fn Push.comes_before(self, other: Push) -> Bool {
   (@at, @date.day_number(), @who) < (other.at, other.date.day_number(), other.who)
 }
 
-pub data BadLine { number: Int, problem: entries.Problem }
-
 // Returns none if the input has no entries.
 pub fn parse(input: [u8], renames: Renames = Renames()) -> Record? {
   spec lines = input.parts('\n')
@@ -36,7 +36,7 @@ pub fn parse(input: [u8], renames: Renames = Renames()) -> Record? {
   }
 
   claim if succeeds and result is some(record) {
-    every name in record.names { entries.is_safe(name) }
+    every name in record.names { is_safe(name) }
   }
 
   // Or else the first line that can't be read is named, with its own problem.
@@ -51,7 +51,7 @@ pub fn parse(input: [u8], renames: Renames = Renames()) -> Record? {
   for line in input.split('\n') {
     invariant number <= lines.size and _rest.remaining() == lines[number..]
     invariant all_can_be_read(lines[..number]) and found == entries_in(lines[..number])
-    invariant every entry in found { entries.is_safe(entry.name) }
+    invariant every entry in found { is_safe(entry.name) }
 
     number += 1
     read = entries.read_line(line) catch problem { fail BadLine { number, problem } }

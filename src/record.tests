@@ -57,7 +57,7 @@ test "each line is one push by the right person, or is skipped" (rows: Rows, end
       .sorted()
 }
 
-table Mistake | typed: Str                  | problem: entries.Problem {
+table Mistake | typed: Str                  | problem: problems.Problem {
   undated     | "Ada, yesterday #1"         | :no_date
   one_word    | "date"                      | :no_date
   half_a_head | "Ada,date"                  | :no_date

@@ -1,6 +1,7 @@
 // Reads the date and time that a phone puts at the start of a chat's line.
 import time
-import ./entries { Problem }
+import ./problems { Problem }
+import ./shapes { date_shape, digits, has_shape }
 
 // Whether the day or the month comes first.
 pub type Order = dmy | mdy
@@ -19,8 +20,6 @@ type Half = am | pm
 
 // A time as it was written, which may be an impossible one.
 data WrittenTime { hour: Int, minute: Int, second: Int, half: Half? }
-
-const digits = ascii_set("0123456789")
 
 // Returns the stamp and what follows it, or none if the line doesn't begin with a stamp's shape.
 // Only a whole stamp fails for its time, since a continuing line may begin with part of one.
@@ -53,9 +52,9 @@ type Scanner { rest: [u8] }
 
 // Returns the date with the day first, and with the month first.
 fn Scanner.read_dates(edit self) -> (time.Date?, time.Date?)? {
-  if entries.has_shape(@rest, entries.date_shape) {
-    date = time.Date.parse(@rest[..entries.date_shape.size])
-    @rest = @rest[entries.date_shape.size..]
+  if has_shape(@rest, date_shape) {
+    date = time.Date.parse(@rest[..date_shape.size])
+    @rest = @rest[date_shape.size..]
     return (date, date)
   }
 
