@@ -2,7 +2,7 @@
 // built from what it means, so the test knows the right answer without asking the program.
 import time
 import unicode
-import ./entries
+import ./plain/reader
 import ./problems { Problem }
 import ./shapes { date_shape, has_shape }
 import ./written { Note, Rows, Spelling }
@@ -10,7 +10,7 @@ import ./written { Note, Rows, Spelling }
 type Reading = entry(at: Moment, name: Text) | refused(Problem) | skipped
 
 fn read(line: Str) -> Reading {
-  found = entries.read_line(line) catch problem { return :refused(problem) }
+  found = reader.read_line(line) catch problem { return :refused(problem) }
   if found is some(entry) { :entry(entry.at, entry.name) } else { :skipped }
 }
 

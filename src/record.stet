@@ -6,6 +6,7 @@ import unicode
 import ./entries { Entry }
 import ./lookalikes { name_key }
 import ./people { Renames }
+import ./plain/reader
 import ./problems { BadLine }
 import ./safe_names { is_safe }
 
@@ -43,7 +44,7 @@ pub fn parse(input: [u8], renames: Renames = Renames()) -> Record? {
   claim if fails BadLine { number, problem } {
     1 <= number <= lines.size
       and all_can_be_read(lines[..number - 1])
-      and entries.read_line(lines[number - 1]) fails reason
+      and reader.read_line(lines[number - 1]) fails reason
       and reason == problem
   }
 
@@ -54,7 +55,7 @@ pub fn parse(input: [u8], renames: Renames = Renames()) -> Record? {
     invariant every entry in found { is_safe(entry.name) }
 
     number += 1
-    read = entries.read_line(line) catch problem { fail BadLine { number, problem } }
+    read = reader.read_line(line) catch problem { fail BadLine { number, problem } }
     if read is some(entry) { found.push(entry) }
   }
 
@@ -62,13 +63,13 @@ pub fn parse(input: [u8], renames: Renames = Renames()) -> Record? {
 }
 
 spec fn all_can_be_read(lines: [[u8]]) -> Bool {
-  every line in lines { entries.read_line(line) succeeds }
+  every line in lines { reader.read_line(line) succeeds }
 }
 
 pub spec fn entries_in(lines: [[u8]]) -> [Entry] { lines.flat_map(line => entries_on(line)) }
 
 spec fn entries_on(line: [u8]) -> [Entry] {
-  if entries.read_line(line) returns some(entry) { [entry] } else { [] }
+  if reader.read_line(line) returns some(entry) { [entry] } else { [] }
 }
 
 // Returns none if there are no entries.

@@ -1,4 +1,4 @@
-import ./written { Loose, Note, Spelling, Stamp }
+import ../written { Loose, Note, Spelling, Stamp }
 
 fn read(line: Str) -> Text {
   entry = parse(line)
