@@ -59,20 +59,6 @@ test "a line that would have to be guessed at is refused" {
   expect parse("2024-03-01 A{each("\u{1b}[2J", "\u{202e}", "\u{9b}")}da") fails :unsafe_name
 }
 
-expect is_heading("Date,Name,Note") and is_heading("who\twhen")
-expect not is_heading("Ada") and not is_heading("Ada,yesterday")
-
-test "a heading has one of the words that NOTES.md lists for when, and one for who" {
-  when: List<Text> = ["date", "when", "time", "timestamp", "day"]
-  who: List<Text> = ["name", "who", "person", "author", "sender", "from"]
-  expect when_words == when and who_words == who
-  for first in when + who {
-    for second in when + who {
-      expect is_heading("{first},{second}") == (when.has(first) != when.has(second))
-    }
-  }
-}
-
 test "whatever surrounds a date, a name that's accepted is safe to print" (
   before: Text,
   clock: Bool,

@@ -1,5 +1,7 @@
 // Words that belong to a time, which the reader doesn't interpret and mustn't take for a name.
 import unicode
+import ../shapes { date_shape, digits, has_shape }
+import ./cells { last_char }
 
 // The time zone database's abbreviations. They count only in capitals, since Cat and West are
 // names.
@@ -15,6 +17,8 @@ const areas =
 const zones: Set<Text> = Set.of(abbreviations.words().map(word => "{word}"))
 const brackets = ascii_set("()[]")
 const signs = ascii_set("+-")
+pub const time_chars = ascii_set("0123456789:.")
+const loose_clocks: List<Text> = ["0.00", "00.00", "00.00.00", "0h00", "00h00"]
 
 // Recognizes EAT, (EAT), GMT, UTC+3 and Africa/Addis_Ababa.
 pub fn is_zone(word: Str) -> Bool {
@@ -44,7 +48,36 @@ fn is_decoration(c: Char) -> Bool {
   not is_letter_or_digit(c) and c is not ',' | '\t' | ':' | '-' | '–' | '—' | '"' | '“'
 }
 
+// Whether the text has a date in it, or a time that no letter comes just before.
+pub fn mentions_a_time(text: Str) -> Bool {
+  if any at in 0..=text.size - date_shape.size { has_shape(text.bytes[at..], date_shape) } {
+    return true
+  }
+
+  var at = 0
+  while text[at..].find_in(digits) is some(to_number) {
+    at += to_number
+    is_in_word = last_char(text[..at]) is some(c) and unicode.is_letter(c)
+    if not is_in_word and begins_with_time(text[at..]) { return true }
+    at = text.skip(at, time_chars)
+  }
+
+  false
+}
+
+// Recognizes 14:30, 14.30, 14h30, 2pm and 2 pm, but not the start of a longer number or word.
+fn begins_with_time(text: Str) -> Bool {
+  has_shape(text, "0:00")
+    or has_shape(text, "00:00")
+    or after_am_or_pm(text[text.skip(0, time_chars)..]) is not none
+    or loose_clocks.any(shape => {
+      has_shape(text, shape)
+        and ends_word(text[shape.size..])
+        and not has_shape(text[shape.size..], ".0")
+    })
+}
+
 // Whether a word is over, if this is what follows it.
-pub fn ends_word(rest: Str) -> Bool { not rest.first_chars(1).chars.any(is_letter_or_digit) }
+fn ends_word(rest: Str) -> Bool { not rest.first_chars(1).chars.any(is_letter_or_digit) }
 
 fn is_letter_or_digit(c: Char) -> Bool { unicode.is_letter(c) or unicode.is_digit(c) }

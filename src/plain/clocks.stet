@@ -1,0 +1,98 @@
+// Reads the time of day and the offset that may follow a date.
+import time
+import unicode
+import ../problems { Problem }
+import ../shapes { digits, has_shape, is_shaped }
+import ./cells { is_any_space, is_word_end, padding, separators, with_ordinary_spaces }
+import ./time_words { time_chars }
+
+const offset_chars = ascii_set("0123456789:")
+const spaces_and_separators = ascii_set(" \t,")
+
+// Reads the time that may follow a date. Returns how long after midnight UTC it is, and the rest.
+// A time with no offset counts as UTC.
+pub fn read_time(text: Str, is_name_next: Bool) -> (Duration, Str) {
+  clock = text.strip_prefix("T") else text[text.skip(0, padding)..]
+  if not (has_shape(clock, "0:") or has_shape(clock, "00:")) {
+    if has_shape(text, "0") { fail Problem.bad_date }  // Its day has a third digit.
+    if not is_word_end(text) { fail Problem.no_separator }
+    return (0s, text)
+  }
+
+  end = clock.skip(0, time_chars)
+  of_day = parse_clock(clock[..end].trim_suffix(":")) else fail Problem.bad_time
+  (offset, rest) = read_offset(clock[end..])
+  if not is_word_end(rest) { fail Problem.bad_time }
+
+  // Otherwise "2:30 pm Ada" would be somebody called "pm Ada", twelve hours early.
+  has_fraction = clock[..end].count(":") == 2 and begins_with_comma_fraction(rest)
+  spaced = with_ordinary_spaces(rest, is_any_space)
+  if has_fraction or continues_time(spaced, is_name_next, has_offset: offset is not none) {
+    fail Problem.unclear_time
+  }
+
+  (of_day - (offset else 0s), rest)
+}
+
+fn parse_clock(text: Str) -> Duration? {
+  hour_padding = if has_shape(text, "0:") { "0" } else { "" }
+  seconds = if text.count(":") == 1 { ":00" } else { "" }
+  moment = try time.parse("1970-01-01T{hour_padding}{text}{seconds}Z")
+  moment - Moment.epoch()
+}
+
+// Reads Z, UTC, +03:00, +0300 or +03, if the text begins with one.
+fn read_offset(text: Str) -> (Duration?, Str) {
+  if text.strip_prefix("Z") is some(rest) { return (0s, rest) }
+  if text.strip_prefix(" UTC") is some(rest) and is_word_end(rest) { return (0s, rest) }
+  signed = text.trim_prefix(" ")
+  if not (has_shape(signed, "+0") or has_shape(signed, "-0")) { return (none, text) }
+
+  end = signed.skip(1, offset_chars)
+  offset = parse_offset(signed[..end].trim_suffix(":")) else fail Problem.bad_time
+  (offset, signed[end..])
+}
+
+// Only what clocks somewhere are set to is an offset, and not the end of "15:00-17:00".
+fn parse_offset(text: Str) -> Duration? {
+  unsigned = try (text.strip_prefix("+") else text.strip_prefix("-"))
+  if not is_shaped(unsigned, ["00", "0000", "00:00"]) { return none }
+  size = try parse_clock("{unsigned[..2]}:{unsigned[2..].trim_prefix(":").pad_end(2, '0')}")
+  offset = if text.starts_with("-") { -size } else { size }
+  if -12h <= offset <= 14h { offset } else { none }
+}
+
+// Some logs write "14:30:05,123 Ada".
+fn begins_with_comma_fraction(rest: Str) -> Bool {
+  has_shape(rest, ",000") and rest.get(rest.skip(1, digits)) is ' ' | '\t' | '+' | '-' | 'Z'
+}
+
+// Whether the word after a time is more of it, and not plainly a name or the start of a note.
+fn continues_time(rest: Str, is_name_next: Bool, has_offset: Bool) -> Bool {
+  // A quoted word is a name, unless the time is quoted too, as every cell is in some CSV.
+  start = rest.skip(0, if rest.starts_with("\"") { padding } else { spaces_and_separators })
+  after_half = after_loose_am_or_pm(rest[start..], is_quoted: rest[..start].count("\"") > 1)
+  tail = after_half else rest[start..]
+  end = rest.size - tail.size + (tail.find_in(padding) else tail.size)
+  word = rest[start..end]
+  if rest[..start].find_in(separators) is not none {
+    is_the_name = is_name_next and rest[end..].trim_chars(padding).is_empty()
+    is_a_note = not is_name_next and not word.ends_with(":") and rest.get(end) is ' '
+    if is_the_name or is_a_note { return false }
+  }
+
+  is_more_time(word.trim_suffix(":"), has_offset) or (after_half is not none and not has_offset)
+}
+
+// In quotation marks it has to be the whole cell, so that "A. M. Lee" is a name.
+fn after_loose_am_or_pm(text: Str, is_quoted: Bool) -> Str? {
+  rest = try time_words.after_am_or_pm(text)
+  if is_quoted and rest.cut('"').0.chars.any(unicode.is_letter) { none } else { rest }
+}
+
+// After an offset, a word such as PM can only be somebody's initials.
+fn is_more_time(word: Str, has_offset: Bool) -> Bool {
+  time_words.is_zone(word)
+    or parse_offset(word) is not none
+    or (not has_offset and (time_words.is_am_or_pm(word) or word is "Z" | "ET" | "PT"))
+}
