@@ -3,21 +3,17 @@ import time
 import unicode
 import ../entries { Entry }
 import ../problems { Problem }
-import ../safe_names { checked_name, is_safe }
+import ../safe_names { is_safe }
 import ../shapes { date_shape }
-import ./cells { is_any_space, is_field_end, is_no_break_space, separators, with_ordinary_spaces }
+import ./cells { is_any_space, is_field_end, is_no_break_space, with_ordinary_spaces }
 import ./clocks { read_time }
-import ./dates { find_date, is_like_a_date }
+import ./dashes { after_leading_mark }
+import ./dates { find_date }
 import ./headings { is_heading }
-import ./time_words { mentions_a_time }
+import ./names { next_field, read_name_after_date, read_name_before_date }
+import ./notes { before_colon_note }
 
-table Quotes | open: Str | close: Str {
-  straight   | `"`       | `"`
-  curly      | "“"       | "”"
-}
-
-const dashes: List<Text> = ["-", "–", "—"]
-const bullets: List<Text> = dashes + ["*", "+", "•"]
+const bullets: List<Text> = dashes.marks + ["*", "+", "•"]
 const byte_order_mark = "\u{feff}"
 const spaces_and_quotes = ascii_set(" \"")
 
@@ -80,132 +76,4 @@ fn read_name_first(before: Str, after: Str) -> (Duration, Text) {
 
   spaced = with_ordinary_spaces(before, is_any_space)
   (since_midnight, read_name_before_date(spaced.trim_suffix(" \"")))
-}
-
-// Steps over the end of the date's field and one separator, so that an empty name isn't mistaken
-// for the note after it. Then it steps over a dash, with all the blanks around that.
-fn next_field(text: Str) -> Str {
-  rest = text.trim_prefix("\"").trim_prefix(":")
-  at = rest.skip(0, " ")
-  field = if rest.get(at) is ',' | '\t' { rest[at + 1..] } else { rest[at..] }
-  undashed = after_leading_mark(field, dashes) else return field[field.skip(0, " ")..]
-
-  // A second dash stands for the name, or begins a note where the name should be.
-  if after_leading_mark(undashed, dashes) is not none { fail Problem.no_name }
-  undashed
-}
-
-// Returns none unless the first word is one of the marks.
-fn after_leading_mark(text: Str, marks: [Text]) -> Str? {
-  words = unicode.split_prefix_where(text, c => c.is_space()).1
-  mark = try marks.first_where(mark => words.starts_with(mark))
-  (blanks, rest) = unicode.split_prefix_where(words[mark.size..], c => c.is_space())
-  if blanks.is_empty() and not rest.is_empty() { none } else { rest }
-}
-
-fn without_trailing_dashes(text: Str) -> Str {
-  var kept = text
-  loop {
-    shorter = without_trailing_dash(kept.trim().trim_suffix(":"))
-    if shorter.size == kept.size { return kept }
-    kept = shorter
-  }
-}
-
-fn without_trailing_dash(text: Str) -> Str {
-  text.strip_suffix(" -") else text.strip_suffix(" –") else text.trim_suffix(" —")
-}
-
-// A chat log has its message after a colon.
-fn before_colon_note(text: Str) -> Str { text.cut_text(": ").0 }
-
-const note_dashes: List<Text> = [" - ", " – ", " — "]
-
-// Cuts at the first dash that has a space on each side, and isn't among quoted words.
-fn before_dashed_note(field: Str) -> Str {
-  var at = 0
-  while field.bytes[at..].find(' ') is some(to_space) {
-    at += to_space
-    rest = field.bytes[at..]
-    if note_dashes.any(dash => rest.starts_with(dash)) { return field[..at] }
-    at += quoted_words_size(rest) else 1
-  }
-
-  field
-}
-
-// The size of a space and some quoted words, such as a nickname, if the text begins with them. A
-// mark that opens another word doesn't close them.
-fn quoted_words_size(text: [u8]) -> Int? {
-  (words, after) = (try text.strip_prefix(" \"")).cut('"')
-  rest = try after
-  if words.ends_with(" ") { none } else { text.size - rest.size }
-}
-
-// A name ends where a note begins, unless it's in quotation marks as in CSV.
-fn read_name_after_date(field: Str) -> Text {
-  if cut_quoted_name(field, allows_dashed_note: true) is some((name, _)) { return name }
-  unquoted_name(before_dashed_note(before_colon_note(field)).cut_in(separators).0)
-}
-
-// If the line's own date was mistyped, then the one that was found is a note's. What gives that
-// away is the start of the note, or else the mistyped date among the words of the name.
-fn read_name_before_date(text: Str) -> Text {
-  field = text[text.skip(0, " ")..]
-  (name, between) = cut_quoted_name(field, allows_dashed_note: false) else {
-    cell = before_colon_note(field).cut_in(separators).0
-    bare = unquoted_name(without_trailing_dashes(cell))
-    if bare.words().any(word => is_like_a_date(word)) { fail Problem.date_like_name }
-    (bare, field[cell.size..])
-  }
-
-  if not unicode.trim_where(between, is_separator).is_empty() { fail Problem.early_note }
-  name
-}
-
-// A quotation mark may be the date's own, or an empty cell's.
-fn is_separator(c: Char) -> Bool { c.is_space() or c is ',' | ':' | '"' | '-' | '–' | '—' }
-
-// Returns the name and what follows it, if the field begins with a whole name in quotation marks.
-fn cut_quoted_name(field: Str, allows_dashed_note: Bool) -> (Text, Str)? {
-  marks = try Quotes.all.first_where(marks => field.starts_with(marks.open))
-  (inside, rest) = unquote(field, marks)
-  if is_field_end(if allows_dashed_note { before_dashed_note(rest) } else { rest }) {
-    return (checked_name(inside), rest)
-  }
-
-  // Curly marks may be around just the first words, as in “Big” Tom.
-  if marks is :curly { none } else { fail Problem.stray_words }
-}
-
-// Whether all that's left of a name is its words in curly marks, or only the start of those.
-fn ends_within_marks(name: Str) -> Bool {
-  name.starts_with(Quotes.curly.open) and (unquote(name, :curly).1.is_empty() catch _ { true })
-}
-
-fn unquoted_name(cell: Str) -> Text {
-  bare = unicode.trim(without_trailing_dash(cell.trim().trim_suffix(":")))
-  if dashes.any(dash => dash == bare) { fail Problem.no_name }
-  if ends_within_marks(bare) { fail Problem.stray_words }
-  if mentions_a_time(bare) { fail Problem.unclear_time }
-  checked_name(bare)
-}
-
-// Returns what's inside the marks that the text begins with, and what follows them. A closing mark
-// is part of the name if it's doubled, or if it ends a nickname, as in “Tom “Big” Lee”.
-fn unquote(text: Str, marks: Quotes) -> (Text, Str) {
-  var name = "", rest = text.trim_prefix(marks.open), nested = 0
-  loop {
-    (piece, some(after)) = rest.cut_text(marks.close) else fail Problem.unclosed_quote
-    name.add(piece)
-    nested += piece.count(marks.open)
-    if nested > 0 {
-      nested -= 1
-      rest = after
-    } else {
-      rest = after.strip_prefix(marks.close) else return (name, after)
-    }
-
-    name.add(marks.close)
-  }
 }

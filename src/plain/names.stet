@@ -1,0 +1,55 @@
+// Finds the name on a line, whichever side of the date it's on.
+import unicode
+import ../problems { Problem }
+import ../safe_names { checked_name }
+import ./cells { separators }
+import ./dashes { after_leading_mark, without_trailing_dash, without_trailing_dashes }
+import ./dates { is_like_a_date }
+import ./notes { before_colon_note, before_dashed_note }
+import ./quotes { cut_quoted_name, ends_within_marks }
+import ./time_words { mentions_a_time }
+
+// Steps over the end of the date's field and one separator, so that an empty name isn't mistaken
+// for the note after it. Then it steps over a dash, with all the blanks around that.
+pub fn next_field(text: Str) -> Str {
+  rest = text.trim_prefix("\"").trim_prefix(":")
+  at = rest.skip(0, " ")
+  field = if rest.get(at) is ',' | '\t' { rest[at + 1..] } else { rest[at..] }
+  undashed = after_leading_mark(field, dashes.marks) else return field[field.skip(0, " ")..]
+
+  // A second dash stands for the name, or begins a note where the name should be.
+  if after_leading_mark(undashed, dashes.marks) is not none { fail Problem.no_name }
+  undashed
+}
+
+// A name ends where a note begins, unless it's in quotation marks as in CSV.
+pub fn read_name_after_date(field: Str) -> Text {
+  if cut_quoted_name(field, allows_dashed_note: true) is some((name, _)) { return name }
+  unquoted_name(before_dashed_note(before_colon_note(field)).cut_in(separators).0)
+}
+
+// If the line's own date was mistyped, then the one that was found is a note's. What gives that
+// away is the start of the note, or else the mistyped date among the words of the name.
+pub fn read_name_before_date(text: Str) -> Text {
+  field = text[text.skip(0, " ")..]
+  (name, between) = cut_quoted_name(field, allows_dashed_note: false) else {
+    cell = before_colon_note(field).cut_in(separators).0
+    bare = unquoted_name(without_trailing_dashes(cell))
+    if bare.words().any(word => is_like_a_date(word)) { fail Problem.date_like_name }
+    (bare, field[cell.size..])
+  }
+
+  if not unicode.trim_where(between, is_separator).is_empty() { fail Problem.early_note }
+  name
+}
+
+// A quotation mark may be the date's own, or an empty cell's.
+fn is_separator(c: Char) -> Bool { c.is_space() or c is ',' | ':' | '"' | '-' | '–' | '—' }
+
+fn unquoted_name(cell: Str) -> Text {
+  bare = unicode.trim(without_trailing_dash(cell.trim().trim_suffix(":")))
+  if dashes.marks.any(dash => dash == bare) { fail Problem.no_name }
+  if ends_within_marks(bare) { fail Problem.stray_words }
+  if mentions_a_time(bare) { fail Problem.unclear_time }
+  checked_name(bare)
+}

@@ -1,0 +1,27 @@
+// Finds where a note begins. What a note says is never read.
+
+const note_dashes: List<Text> = [" - ", " – ", " — "]
+
+// A chat log has its message after a colon.
+pub fn before_colon_note(text: Str) -> Str { text.cut_text(": ").0 }
+
+// Cuts at the first dash that has a space on each side, and isn't among quoted words.
+pub fn before_dashed_note(field: Str) -> Str {
+  var at = 0
+  while field.bytes[at..].find(' ') is some(to_space) {
+    at += to_space
+    rest = field.bytes[at..]
+    if note_dashes.any(dash => rest.starts_with(dash)) { return field[..at] }
+    at += quoted_words_size(rest) else 1
+  }
+
+  field
+}
+
+// The size of a space and some quoted words, such as a nickname, if the text begins with them. A
+// mark that opens another word doesn't close them.
+fn quoted_words_size(text: [u8]) -> Int? {
+  (words, after) = (try text.strip_prefix(" \"")).cut('"')
+  rest = try after
+  if words.ends_with(" ") { none } else { text.size - rest.size }
+}
