@@ -6,11 +6,6 @@ pub const separators = ascii_set("\t,")
 
 pub fn is_word_end(rest: Str) -> Bool { rest.is_empty() or padding.has(rest[0]) or rest[0] == ':' }
 
-// Whether nothing follows but a note, or the dash that leads to a date.
-pub fn is_field_end(rest: Str) -> Bool {
-  unicode.trim(rest) is "" | "-" | "–" | "—" or rest[rest.skip(0, " ")] is ',' | '\t' | ':'
-}
-
 pub fn is_no_break_space(c: Char) -> Bool { c is '\u{a0}' | '\u{2007}' | '\u{202f}' }
 
 // A tab isn't one, since it ends a name.
@@ -19,6 +14,22 @@ pub fn is_any_space(c: Char) -> Bool { c.is_space() and c != '\t' }
 pub fn with_ordinary_spaces(text: Str, counts_as_space: fn(Char) -> Bool) -> Text {
   if text.is_ascii() { return text }  // Most lines are, and splitting them all is slow.
   unicode.split_where(text, counts_as_space).join(" ")
+}
+
+// Returns none unless the first word is a single mark. The blanks around it are dropped too.
+pub fn after_lone_mark(text: Str, is_mark: fn(Char) -> Bool) -> Str? {
+  after = try after_char(after_blanks(text), is_mark)
+  rest = after_blanks(after)
+  if rest.size == after.size and not rest.is_empty() { none } else { rest }
+}
+
+// A blank is a tab or any kind of space.
+pub fn after_blanks(text: Str) -> Str { unicode.split_prefix_where(text, c => c.is_space()).1 }
+
+// Returns the rest of the text, if its first character is a wanted one.
+pub fn after_char(text: Str, is_wanted: fn(Char) -> Bool) -> Str? {
+  var rest = text
+  if is_wanted(try rest.next_char()) { rest } else { none }
 }
 
 pub fn last_char(text: Str) -> Char? {

@@ -3,7 +3,9 @@ import unicode
 import ../problems { Problem }
 import ../safe_names { checked_name }
 import ./cells { separators }
-import ./dashes { after_leading_mark, without_trailing_dash, without_trailing_dashes }
+import ./dashes {
+  after_lone_dash, is_dash, is_only_a_dash, without_trailing_dash, without_trailing_dashes,
+}
 import ./dates { is_like_a_date }
 import ./notes { before_colon_note, before_dashed_note }
 import ./quotes { cut_quoted_name, ends_within_marks }
@@ -15,10 +17,10 @@ pub fn next_field(text: Str) -> Str {
   rest = text.trim_prefix("\"").trim_prefix(":")
   at = rest.skip(0, " ")
   field = if rest.get(at) is ',' | '\t' { rest[at + 1..] } else { rest[at..] }
-  undashed = after_leading_mark(field, dashes.marks) else return field[field.skip(0, " ")..]
+  undashed = after_lone_dash(field) else return field[field.skip(0, " ")..]
 
   // A second dash stands for the name, or begins a note where the name should be.
-  if after_leading_mark(undashed, dashes.marks) is not none { fail Problem.no_name }
+  if after_lone_dash(undashed) is not none { fail Problem.no_name }
   undashed
 }
 
@@ -44,11 +46,11 @@ pub fn read_name_before_date(text: Str) -> Text {
 }
 
 // A quotation mark may be the date's own, or an empty cell's.
-fn is_separator(c: Char) -> Bool { c.is_space() or c is ',' | ':' | '"' | '-' | '–' | '—' }
+fn is_separator(c: Char) -> Bool { c.is_space() or is_dash(c) or c is ',' | ':' | '"' }
 
 fn unquoted_name(cell: Str) -> Text {
   bare = unicode.trim(without_trailing_dash(cell.trim().trim_suffix(":")))
-  if dashes.marks.any(dash => dash == bare) { fail Problem.no_name }
+  if is_only_a_dash(bare) { fail Problem.no_name }
   if ends_within_marks(bare) { fail Problem.stray_words }
   if mentions_a_time(bare) { fail Problem.unclear_time }
   checked_name(bare)

@@ -1,6 +1,13 @@
 // Finds where a note begins. What a note says is never read.
+import unicode
+import ./cells { after_char }
+import ./dashes { is_dash, is_only_a_dash }
 
-const note_dashes: List<Text> = [" - ", " – ", " — "]
+// Whether nothing follows but a note, or the dash that leads to a date.
+pub fn is_field_end(rest: Str) -> Bool {
+  words = unicode.trim(rest)
+  words.is_empty() or is_only_a_dash(words) or rest[rest.skip(0, " ")] is ',' | '\t' | ':'
+}
 
 // A chat log has its message after a colon.
 pub fn before_colon_note(text: Str) -> Str { text.cut_text(": ").0 }
@@ -10,9 +17,11 @@ pub fn before_dashed_note(field: Str) -> Str {
   var at = 0
   while field.bytes[at..].find(' ') is some(to_space) {
     at += to_space
-    rest = field.bytes[at..]
-    if note_dashes.any(dash => rest.starts_with(dash)) { return field[..at] }
-    at += quoted_words_size(rest) else 1
+    if after_char(field[at + 1..], is_dash) is some(rest) and rest.starts_with(" ") {
+      return field[..at]
+    }
+
+    at += quoted_words_size(field[at..]) else 1
   }
 
   field

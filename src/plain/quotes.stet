@@ -1,8 +1,7 @@
 // Reads a name that's in quotation marks.
 import ../problems { Problem }
 import ../safe_names { checked_name }
-import ./cells { is_field_end }
-import ./notes { before_dashed_note }
+import ./notes { before_dashed_note, is_field_end }
 
 table Quotes | open: Str | close: Str {
   straight   | `"`       | `"`

@@ -5,15 +5,14 @@ import ../entries { Entry }
 import ../problems { Problem }
 import ../safe_names { is_safe }
 import ../shapes { date_shape }
-import ./cells { is_any_space, is_field_end, is_no_break_space, with_ordinary_spaces }
+import ./bullets { begins_with_bullet }
+import ./cells { is_any_space, is_no_break_space, with_ordinary_spaces }
 import ./clocks { read_time }
-import ./dashes { after_leading_mark }
 import ./dates { find_date }
 import ./headings { is_heading }
 import ./names { next_field, read_name_after_date, read_name_before_date }
-import ./notes { before_colon_note }
+import ./notes { before_colon_note, is_field_end }
 
-const bullets: List<Text> = dashes.marks + ["*", "+", "•"]
 const byte_order_mark = "\u{feff}"
 const spaces_and_quotes = ascii_set(" \"")
 
@@ -71,8 +70,9 @@ fn read_date_first(after: Str) -> (Duration, Text) {
 // In "Fri 2024-03-01 Ada" or "- Ada 2024-03-01", what comes first isn't the name.
 fn read_name_first(before: Str, after: Str) -> (Duration, Text) {
   (since_midnight, rest) = read_time(before_colon_note(after), is_name_next: false)
-  has_bullet = after_leading_mark(before, bullets) is not none
-  if has_bullet or not is_field_end(rest.trim_prefix("\"")) { fail Problem.stray_words }
+  if begins_with_bullet(before) or not is_field_end(rest.trim_prefix("\"")) {
+    fail Problem.stray_words
+  }
 
   spaced = with_ordinary_spaces(before, is_any_space)
   (since_midnight, read_name_before_date(spaced.trim_suffix(" \"")))

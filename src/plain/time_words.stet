@@ -2,6 +2,7 @@
 import unicode
 import ../shapes { date_shape, digits, has_shape }
 import ./cells { last_char }
+import ./dashes { after_touching_dashes, is_dash }
 
 // The time zone database's abbreviations. They count only in capitals, since Cat and West are
 // names.
@@ -34,8 +35,7 @@ pub fn is_am_or_pm(word: Str) -> Bool {
 
 // Returns the rest of the text, if it begins with a word such as pm, (P.M.) or p. m.
 pub fn after_am_or_pm(text: Str) -> Str? {
-  undecorated = unicode.split_prefix_where(text, is_decoration).1
-  word = undecorated.trim_prefix("-").trim_prefix("–").trim_prefix("—")
+  word = after_touching_dashes(unicode.split_prefix_where(text, is_decoration).1)
   if word.get(0) is not 'a' | 'A' | 'p' | 'P' { return none }
   is_dotted = word.get(1) is '.'
   last = unicode.split_prefix_where(word[1..], c => is_dotted and (c == '.' or c.is_space())).1
@@ -45,7 +45,7 @@ pub fn after_am_or_pm(text: Str) -> Str? {
 
 // A bracket, a sign or a space, unless it may begin a note or a quoted name.
 fn is_decoration(c: Char) -> Bool {
-  not is_letter_or_digit(c) and c is not ',' | '\t' | ':' | '-' | '–' | '—' | '"' | '“'
+  not is_letter_or_digit(c) and not is_dash(c) and c is not ',' | '\t' | ':' | '"' | '“'
 }
 
 // Whether the text has a date in it, or a time that no letter comes just before.
