@@ -1,10 +1,16 @@
 // The spaces and punctuation that set the parts of a line apart.
 import unicode
 
-pub const padding = ascii_set(" \t,\"")
-pub const separators = ascii_set("\t,")
+// What ends one cell and begins the next, as in a spreadsheet's file.
+pub const cell_ends = ascii_set("\t,")
 
-pub fn is_word_end(rest: Str) -> Bool { rest.is_empty() or padding.has(rest[0]) or rest[0] == ':' }
+// What may stand on either side of the words in a cell.
+pub const cell_borders = ascii_set(" \t,\"")
+
+// Whether a date or a time is set apart from this text, which follows it.
+pub fn is_set_apart(rest: Str) -> Bool {
+  rest.is_empty() or cell_borders.has(rest[0]) or rest[0] == ':'
+}
 
 pub fn is_no_break_space(c: Char) -> Bool { c is '\u{a0}' | '\u{2007}' | '\u{202f}' }
 

@@ -3,26 +3,26 @@ import time
 import unicode
 import ../problems { Problem }
 import ../shapes { digits, has_shape, is_shaped }
-import ./cells { is_any_space, is_word_end, padding, separators, with_ordinary_spaces }
+import ./cells { cell_borders, cell_ends, is_any_space, is_set_apart, with_ordinary_spaces }
 import ./time_words { time_chars }
 
 const offset_chars = ascii_set("0123456789:")
-const spaces_and_separators = ascii_set(" \t,")
+const unquoted_borders = cell_borders.without("\"")
 
 // Reads the time that may follow a date. Returns how long after midnight UTC it is, and the rest.
 // A time with no offset counts as UTC.
 pub fn read_time(text: Str, is_name_next: Bool) -> (Duration, Str) {
-  clock = text.strip_prefix("T") else text[text.skip(0, padding)..]
+  clock = text.strip_prefix("T") else text[text.skip(0, cell_borders)..]
   if not (has_shape(clock, "0:") or has_shape(clock, "00:")) {
     if has_shape(text, "0") { fail Problem.bad_date }  // Its day has a third digit.
-    if not is_word_end(text) { fail Problem.no_separator }
+    if not is_set_apart(text) { fail Problem.no_separator }
     return (0s, text)
   }
 
   end = clock.skip(0, time_chars)
   of_day = parse_clock(clock[..end].trim_suffix(":")) else fail Problem.bad_time
   (offset, rest) = read_offset(clock[end..])
-  if not is_word_end(rest) { fail Problem.bad_time }
+  if not is_set_apart(rest) { fail Problem.bad_time }
 
   // Otherwise "2:30 pm Ada" would be somebody called "pm Ada", twelve hours early.
   has_fraction = clock[..end].count(":") == 2 and begins_with_comma_fraction(rest)
@@ -44,7 +44,7 @@ fn parse_clock(text: Str) -> Duration? {
 // Reads Z, UTC, +03:00, +0300 or +03, if the text begins with one.
 fn read_offset(text: Str) -> (Duration?, Str) {
   if text.strip_prefix("Z") is some(rest) { return (0s, rest) }
-  if text.strip_prefix(" UTC") is some(rest) and is_word_end(rest) { return (0s, rest) }
+  if text.strip_prefix(" UTC") is some(rest) and is_set_apart(rest) { return (0s, rest) }
   signed = text.trim_prefix(" ")
   if not (has_shape(signed, "+0") or has_shape(signed, "-0")) { return (none, text) }
 
@@ -70,13 +70,13 @@ fn begins_with_comma_fraction(rest: Str) -> Bool {
 // Whether the word after a time is more of it, and not plainly a name or the start of a note.
 fn continues_time(rest: Str, is_name_next: Bool, has_offset: Bool) -> Bool {
   // A quoted word is a name, unless the time is quoted too, as every cell is in some CSV.
-  start = rest.skip(0, if rest.starts_with("\"") { padding } else { spaces_and_separators })
+  start = rest.skip(0, if rest.starts_with("\"") { cell_borders } else { unquoted_borders })
   after_half = after_loose_am_or_pm(rest[start..], is_quoted: rest[..start].count("\"") > 1)
   tail = after_half else rest[start..]
-  end = rest.size - tail.size + (tail.find_in(padding) else tail.size)
+  end = rest.size - tail.size + (tail.find_in(cell_borders) else tail.size)
   word = rest[start..end]
-  if rest[..start].find_in(separators) is not none {
-    is_the_name = is_name_next and rest[end..].trim_chars(padding).is_empty()
+  if rest[..start].find_in(cell_ends) is not none {
+    is_the_name = is_name_next and rest[end..].trim_chars(cell_borders).is_empty()
     is_a_note = not is_name_next and not word.ends_with(":") and rest.get(end) is ' '
     if is_the_name or is_a_note { return false }
   }

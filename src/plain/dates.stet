@@ -1,13 +1,13 @@
 // Finds a line's date, and recognizes a date that's written in another way.
 import ../shapes { date_shape, digits, has_shape }
-import ./cells { is_no_break_space, last_char, padding }
+import ./cells { cell_borders, is_no_break_space, last_char }
 
 const date_joints = ascii_set("-/.")
 
 pub fn find_date(line: Str) -> Size? {
   for start in 0..=line.size - date_shape.size {
     if not has_shape(line.bytes[start..], date_shape) { continue }
-    if start == 0 or padding.has(line[start - 1]) { return start }
+    if start == 0 or cell_borders.has(line[start - 1]) { return start }
     if last_char(line[..start]) is some(c) and is_no_break_space(c) { return start }
     if line[..start].ends_with("”") and line.trim_start().starts_with("“") { return start }
   }

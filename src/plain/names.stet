@@ -2,7 +2,7 @@
 import unicode
 import ../problems { Problem }
 import ../safe_names { checked_name }
-import ./cells { separators }
+import ./cells { cell_ends }
 import ./dashes {
   after_lone_dash, is_dash, is_only_a_dash, without_trailing_dash, without_trailing_dashes,
 }
@@ -27,7 +27,7 @@ pub fn next_field(text: Str) -> Str {
 // A name ends where a note begins, unless it's in quotation marks as in CSV.
 pub fn read_name_after_date(field: Str) -> Text {
   if cut_quoted_name(field, allows_dashed_note: true) is some((name, _)) { return name }
-  unquoted_name(before_dashed_note(before_colon_note(field)).cut_in(separators).0)
+  unquoted_name(before_dashed_note(before_colon_note(field)).cut_in(cell_ends).0)
 }
 
 // If the line's own date was mistyped, then the one that was found is a note's. What gives that
@@ -35,18 +35,18 @@ pub fn read_name_after_date(field: Str) -> Text {
 pub fn read_name_before_date(text: Str) -> Text {
   field = text[text.skip(0, " ")..]
   (name, between) = cut_quoted_name(field, allows_dashed_note: false) else {
-    cell = before_colon_note(field).cut_in(separators).0
+    cell = before_colon_note(field).cut_in(cell_ends).0
     bare = unquoted_name(without_trailing_dashes(cell))
     if bare.words().any(word => is_like_a_date(word)) { fail Problem.date_like_name }
     (bare, field[cell.size..])
   }
 
-  if not unicode.trim_where(between, is_separator).is_empty() { fail Problem.early_note }
+  if not unicode.trim_where(between, may_stand_before_date).is_empty() { fail Problem.early_note }
   name
 }
 
 // A quotation mark may be the date's own, or an empty cell's.
-fn is_separator(c: Char) -> Bool { c.is_space() or is_dash(c) or c is ',' | ':' | '"' }
+fn may_stand_before_date(c: Char) -> Bool { c.is_space() or is_dash(c) or c is ',' | ':' | '"' }
 
 fn unquoted_name(cell: Str) -> Text {
   bare = unicode.trim(without_trailing_dash(cell.trim().trim_suffix(":")))

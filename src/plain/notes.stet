@@ -4,7 +4,7 @@ import ./cells { after_char }
 import ./dashes { is_dash, is_only_a_dash }
 
 // Whether nothing follows but a note, or the dash that leads to a date.
-pub fn is_field_end(rest: Str) -> Bool {
+pub fn is_at_most_a_note(rest: Str) -> Bool {
   words = unicode.trim(rest)
   words.is_empty() or is_only_a_dash(words) or rest[rest.skip(0, " ")] is ',' | '\t' | ':'
 }

@@ -1,7 +1,7 @@
 // Reads a name that's in quotation marks.
 import ../problems { Problem }
 import ../safe_names { checked_name }
-import ./notes { before_dashed_note, is_field_end }
+import ./notes { before_dashed_note, is_at_most_a_note }
 
 table Quotes | open: Str | close: Str {
   straight   | `"`       | `"`
@@ -12,7 +12,7 @@ table Quotes | open: Str | close: Str {
 pub fn cut_quoted_name(field: Str, allows_dashed_note: Bool) -> (Text, Str)? {
   marks = try Quotes.all.first_where(marks => field.starts_with(marks.open))
   (inside, rest) = unquote(field, marks)
-  if is_field_end(if allows_dashed_note { before_dashed_note(rest) } else { rest }) {
+  if is_at_most_a_note(if allows_dashed_note { before_dashed_note(rest) } else { rest }) {
     return (checked_name(inside), rest)
   }
 

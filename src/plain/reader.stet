@@ -11,7 +11,7 @@ import ./clocks { read_time }
 import ./dates { find_date }
 import ./headings { is_heading }
 import ./names { next_field, read_name_after_date, read_name_before_date }
-import ./notes { before_colon_note, is_field_end }
+import ./notes { before_colon_note, is_at_most_a_note }
 
 const byte_order_mark = "\u{feff}"
 const spaces_and_quotes = ascii_set(" \"")
@@ -70,7 +70,7 @@ fn read_date_first(after: Str) -> (Duration, Text) {
 // In "Fri 2024-03-01 Ada" or "- Ada 2024-03-01", what comes first isn't the name.
 fn read_name_first(before: Str, after: Str) -> (Duration, Text) {
   (since_midnight, rest) = read_time(before_colon_note(after), is_name_next: false)
-  if begins_with_bullet(before) or not is_field_end(rest.trim_prefix("\"")) {
+  if begins_with_bullet(before) or not is_at_most_a_note(rest.trim_prefix("\"")) {
     fail Problem.stray_words
   }
 

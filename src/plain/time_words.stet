@@ -1,7 +1,7 @@
 // Words that belong to a time, which the reader doesn't interpret and mustn't take for a name.
 import unicode
 import ../shapes { date_shape, digits, has_shape }
-import ./cells { last_char }
+import ./cells { after_char, last_char }
 import ./dashes { after_touching_dashes, is_dash }
 
 // The time zone database's abbreviations. They count only in capitals, since Cat and West are
@@ -40,7 +40,7 @@ pub fn after_am_or_pm(text: Str) -> Str? {
   is_dotted = word.get(1) is '.'
   last = unicode.split_prefix_where(word[1..], c => is_dotted and (c == '.' or c.is_space())).1
   rest = try (last.strip_prefix("m") else last.strip_prefix("M"))
-  if ends_word(rest) { rest } else { none }
+  if begins_with_letter_or_digit(rest) { none } else { rest }
 }
 
 // A bracket, a sign or a space, unless it may begin a note or a quoted name.
@@ -72,12 +72,13 @@ fn begins_with_time(text: Str) -> Bool {
     or after_am_or_pm(text[text.skip(0, time_chars)..]) is not none
     or loose_clocks.any(shape => {
       has_shape(text, shape)
-        and ends_word(text[shape.size..])
+        and not begins_with_letter_or_digit(text[shape.size..])
         and not has_shape(text[shape.size..], ".0")
     })
 }
 
-// Whether a word is over, if this is what follows it.
-fn ends_word(rest: Str) -> Bool { not rest.first_chars(1).chars.any(is_letter_or_digit) }
+fn begins_with_letter_or_digit(text: Str) -> Bool {
+  after_char(text, is_letter_or_digit) is not none
+}
 
 fn is_letter_or_digit(c: Char) -> Bool { unicode.is_letter(c) or unicode.is_digit(c) }
