@@ -1,6 +1,9 @@
 // The spaces and punctuation that set the parts of a line apart.
 import unicode
 
+// Which of its date and its name a line begins with.
+pub type Form = date_first | name_first
+
 // What ends one cell and begins the next, as in a spreadsheet's file.
 pub const cell_ends = ascii_set("\t,")
 

@@ -1,17 +1,16 @@
 // Reads the time of day and the offset that may follow a date.
 import time
-import unicode
 import ../problems { Problem }
 import ../shapes { digits, has_shape, is_shaped }
-import ./cells { cell_borders, cell_ends, is_any_space, is_set_apart, with_ordinary_spaces }
-import ./time_words { time_chars }
+import ./cells { Form, cell_borders, is_any_space, is_set_apart, with_ordinary_spaces }
+import ./next_word { NextWord }
+import ./time_words { is_zone, time_chars }
 
 const offset_chars = ascii_set("0123456789:")
-const unquoted_borders = cell_borders.without("\"")
 
 // Reads the time that may follow a date. Returns how long after midnight UTC it is, and the rest.
 // A time with no offset counts as UTC.
-pub fn read_time(text: Str, is_name_next: Bool) -> (Duration, Str) {
+pub fn read_time(text: Str, form: Form) -> (Duration, Str) {
   clock = text.strip_prefix("T") else text[text.skip(0, cell_borders)..]
   if not (has_shape(clock, "0:") or has_shape(clock, "00:")) {
     if has_shape(text, "0") { fail Problem.bad_date }  // Its day has a third digit.
@@ -27,9 +26,7 @@ pub fn read_time(text: Str, is_name_next: Bool) -> (Duration, Str) {
   // Otherwise "2:30 pm Ada" would be somebody called "pm Ada", twelve hours early.
   has_fraction = clock[..end].count(":") == 2 and begins_with_comma_fraction(rest)
   spaced = with_ordinary_spaces(rest, is_any_space)
-  if has_fraction or continues_time(spaced, is_name_next, has_offset: offset is not none) {
-    fail Problem.unclear_time
-  }
+  if has_fraction or continues_time(NextWord(spaced), form, offset) { fail Problem.unclear_time }
 
   (of_day - (offset else 0s), rest)
 }
@@ -68,31 +65,15 @@ fn begins_with_comma_fraction(rest: Str) -> Bool {
 }
 
 // Whether the word after a time is more of it, and not plainly a name or the start of a note.
-fn continues_time(rest: Str, is_name_next: Bool, has_offset: Bool) -> Bool {
-  // A quoted word is a name, unless the time is quoted too, as every cell is in some CSV.
-  start = rest.skip(0, if rest.starts_with("\"") { cell_borders } else { unquoted_borders })
-  after_half = after_loose_am_or_pm(rest[start..], is_quoted: rest[..start].count("\"") > 1)
-  tail = after_half else rest[start..]
-  end = rest.size - tail.size + (tail.find_in(cell_borders) else tail.size)
-  word = rest[start..end]
-  if rest[..start].find_in(cell_ends) is not none {
-    is_the_name = is_name_next and rest[end..].trim_chars(cell_borders).is_empty()
-    is_a_note = not is_name_next and not word.ends_with(":") and rest.get(end) is ' '
-    if is_the_name or is_a_note { return false }
+fn continues_time(word: NextWord, form: Form, offset: Duration?) -> Bool {
+  is_plain = match form {
+    :date_first => word.is_last_cell()
+    :name_first => word.begins_cell_of_words()
   }
 
-  is_more_time(word.trim_suffix(":"), has_offset) or (after_half is not none and not has_offset)
-}
+  if is_plain { return false }
+  if is_zone(word.text) or parse_offset(word.text) is not none { return true }
 
-// In quotation marks it has to be the whole cell, so that "A. M. Lee" is a name.
-fn after_loose_am_or_pm(text: Str, is_quoted: Bool) -> Str? {
-  rest = try time_words.after_am_or_pm(text)
-  if is_quoted and rest.cut('"').0.chars.any(unicode.is_letter) { none } else { rest }
-}
-
-// After an offset, a word such as PM can only be somebody's initials.
-fn is_more_time(word: Str, has_offset: Bool) -> Bool {
-  time_words.is_zone(word)
-    or parse_offset(word) is not none
-    or (not has_offset and (time_words.is_am_or_pm(word) or word is "Z" | "ET" | "PT"))
+  // After an offset, a word such as PM can only be somebody's initials.
+  offset is none and (word.is_am_or_pm or word.text is "Z" | "ET" | "PT")
 }

@@ -59,7 +59,7 @@ fn parse(line: Str) -> Entry {
 fn read_date_first(after: Str) -> (Duration, Text) {
   // A no-break space counts as a space only as far as the name. After that, it begins no note.
   spaced = with_ordinary_spaces(after, is_no_break_space)
-  (since_midnight, rest) = read_time(spaced, is_name_next: true)
+  (since_midnight, rest) = read_time(spaced, :date_first)
   field = next_field(rest)
   if field.starts_with(": ") { fail Problem.no_name }
   lead = spaced[..spaced.size - field.size]
@@ -69,7 +69,7 @@ fn read_date_first(after: Str) -> (Duration, Text) {
 
 // In "Fri 2024-03-01 Ada" or "- Ada 2024-03-01", what comes first isn't the name.
 fn read_name_first(before: Str, after: Str) -> (Duration, Text) {
-  (since_midnight, rest) = read_time(before_colon_note(after), is_name_next: false)
+  (since_midnight, rest) = read_time(before_colon_note(after), :name_first)
   if begins_with_bullet(before) or not is_at_most_a_note(rest.trim_prefix("\"")) {
     fail Problem.stray_words
   }

@@ -29,18 +29,23 @@ pub fn is_zone(word: Str) -> Bool {
   zones.has(bare) or base.equals_no_case_ascii("utc") or base.equals_no_case_ascii("gmt")
 }
 
-pub fn is_am_or_pm(word: Str) -> Bool {
-  word.size <= "p.m.".size and word.replace(".", "").lower_ascii() is "am" | "pm"
+// Returns the rest of the text, if it begins with a word such as pm, P.M. or p. m.
+fn after_am_or_pm(text: Str) -> Str? {
+  tail = try after_char(text, c => c is 'a' | 'A' | 'p' | 'P')
+  is_dotted = tail.starts_with(".")
+  last = unicode.split_prefix_where(tail, c => is_dotted and (c == '.' or c.is_space())).1
+  rest = try after_char(last, c => c is 'm' | 'M')
+  if begins_with_letter_or_digit(rest) { none } else { rest }
 }
 
-// Returns the rest of the text, if it begins with a word such as pm, (P.M.) or p. m.
-pub fn after_am_or_pm(text: Str) -> Str? {
-  word = after_touching_dashes(unicode.split_prefix_where(text, is_decoration).1)
-  if word.get(0) is not 'a' | 'A' | 'p' | 'P' { return none }
-  is_dotted = word.get(1) is '.'
-  last = unicode.split_prefix_where(word[1..], c => is_dotted and (c == '.' or c.is_space())).1
-  rest = try (last.strip_prefix("m") else last.strip_prefix("M"))
-  if begins_with_letter_or_digit(rest) { none } else { rest }
+// The same, among any brackets or signs, as in (pm) or -pm.
+pub fn after_decorated_am_or_pm(text: Str) -> Str? {
+  after_am_or_pm(after_touching_dashes(unicode.split_prefix_where(text, is_decoration).1))
+}
+
+// Whether the word is an am or pm with no more than two dots, and nothing else.
+pub fn is_bare_am_or_pm(word: Str) -> Bool {
+  word.size <= "p.m.".size and after_am_or_pm(word.replace(".", "")) is some("")
 }
 
 // A bracket, a sign or a space, unless it may begin a note or a quoted name.
@@ -69,7 +74,7 @@ pub fn mentions_a_time(text: Str) -> Bool {
 fn begins_with_time(text: Str) -> Bool {
   has_shape(text, "0:00")
     or has_shape(text, "00:00")
-    or after_am_or_pm(text[text.skip(0, time_chars)..]) is not none
+    or after_decorated_am_or_pm(text[text.skip(0, time_chars)..]) is not none
     or loose_clocks.any(shape => {
       has_shape(text, shape)
         and not begins_with_letter_or_digit(text[shape.size..])
