@@ -2,7 +2,8 @@
 import time
 import ../problems { Problem }
 import ../shapes { digits, has_shape, is_shaped }
-import ./cells { Form, cell_borders, is_any_space, is_set_apart, with_ordinary_spaces }
+import ./cells { cell_borders }
+import ./forms { Form }
 import ./next_word { NextWord }
 import ./time_words { is_zone, time_chars }
 
@@ -11,21 +12,21 @@ const offset_chars = ascii_set("0123456789:")
 // Reads the time that may follow a date. Returns how long after midnight UTC it is, and the rest.
 // A time with no offset counts as UTC.
 pub fn read_time(text: Str, form: Form) -> (Duration, Str) {
-  clock = text.strip_prefix("T") else text[text.skip(0, cell_borders)..]
+  clock = text.strip_prefix("T") else form.after_spaces(text, cell_borders)
   if not (has_shape(clock, "0:") or has_shape(clock, "00:")) {
     if has_shape(text, "0") { fail Problem.bad_date }  // Its day has a third digit.
-    if not is_set_apart(text) { fail Problem.no_separator }
+    if not form.is_set_apart(text) { fail Problem.no_separator }
     return (0s, text)
   }
 
   end = clock.skip(0, time_chars)
   of_day = parse_clock(clock[..end].trim_suffix(":")) else fail Problem.bad_time
-  (offset, rest) = read_offset(clock[end..])
-  if not is_set_apart(rest) { fail Problem.bad_time }
+  (offset, rest) = read_offset(clock[end..], form)
+  if not form.is_set_apart(rest) { fail Problem.bad_time }
 
   // Otherwise "2:30 pm Ada" would be somebody called "pm Ada", twelve hours early.
-  has_fraction = clock[..end].count(":") == 2 and begins_with_comma_fraction(rest)
-  spaced = with_ordinary_spaces(rest, is_any_space)
+  has_fraction = clock[..end].count(":") == 2 and begins_with_comma_fraction(rest, form)
+  spaced = form.with_ordinary_spaces(rest)
   if has_fraction or continues_time(NextWord(spaced), form, offset) { fail Problem.unclear_time }
 
   (of_day - (offset else 0s), rest)
@@ -39,10 +40,11 @@ fn parse_clock(text: Str) -> Duration? {
 }
 
 // Reads Z, UTC, +03:00, +0300 or +03, if the text begins with one.
-fn read_offset(text: Str) -> (Duration?, Str) {
+fn read_offset(text: Str, form: Form) -> (Duration?, Str) {
   if text.strip_prefix("Z") is some(rest) { return (0s, rest) }
-  if text.strip_prefix(" UTC") is some(rest) and is_set_apart(rest) { return (0s, rest) }
-  signed = text.trim_prefix(" ")
+  spaced = form.after_space(text)
+  if spaced?.strip_prefix("UTC") is some(rest) and form.is_set_apart(rest) { return (0s, rest) }
+  signed = spaced else text
   if not (has_shape(signed, "+0") or has_shape(signed, "-0")) { return (none, text) }
 
   end = signed.skip(1, offset_chars)
@@ -60,8 +62,10 @@ fn parse_offset(text: Str) -> Duration? {
 }
 
 // Some logs write "14:30:05,123 Ada".
-fn begins_with_comma_fraction(rest: Str) -> Bool {
-  has_shape(rest, ",000") and rest.get(rest.skip(1, digits)) is ' ' | '\t' | '+' | '-' | 'Z'
+fn begins_with_comma_fraction(rest: Str, form: Form) -> Bool {
+  if not has_shape(rest, ",000") { return false }
+  after = rest[rest.skip(1, digits)..]
+  form.after_space(after) is not none or after.get(0) is '\t' | '+' | '-' | 'Z'
 }
 
 // Whether the word after a time is more of it, and not plainly a name or the start of a note.

@@ -7,32 +7,40 @@ import ./dashes {
   after_lone_dash, is_dash, is_only_a_dash, without_trailing_dash, without_trailing_dashes,
 }
 import ./dates { is_like_a_date }
+import ./forms { Form }
 import ./notes { before_colon_note, before_dashed_note }
 import ./quotes { cut_quoted_name, ends_within_marks }
 import ./time_words { mentions_a_time }
 
-// Steps over the end of the date's field and one separator, so that an empty name isn't mistaken
-// for the note after it. Then it steps over a dash, with all the blanks around that.
-pub fn next_field(text: Str) -> Str {
-  rest = text.trim_prefix("\"").trim_prefix(":")
-  at = rest.skip(0, " ")
-  field = if rest.get(at) is ',' | '\t' { rest[at + 1..] } else { rest[at..] }
-  undashed = after_lone_dash(field) else return field[field.skip(0, " ")..]
+// `rest` is all that follows the date and its time. The name ends where a note begins, unless it's
+// in quotation marks as in CSV.
+pub fn read_name_after_date(rest: Str) -> Text {
+  field = next_field(rest)
+  if field.strip_prefix(":") is some(note) and Form.date_first.after_space(note) is not none {
+    fail Problem.no_name
+  }
+
+  if cut_quoted_name(field, allows_dashed_note: true) is some((name, _)) { return name }
+  unquoted_name(before_dashed_note(before_colon_note(field)).cut_in(cell_ends).0)
+}
+
+// Steps over the end of the date's cell, but no more, so that an empty name isn't mistaken for the
+// note after it. Then it steps over a dash, with all the blanks around that.
+fn next_field(text: Str) -> Str {
+  rest = Form.date_first.after_spaces(text.trim_prefix("\"").trim_prefix(":"))
+  field = if rest.get(0) is some(byte) and cell_ends.has(byte) { rest[1..] } else { rest }
+  undashed = after_lone_dash(field) else return Form.date_first.after_spaces(field)
 
   // A second dash stands for the name, or begins a note where the name should be.
   if after_lone_dash(undashed) is not none { fail Problem.no_name }
   undashed
 }
 
-// A name ends where a note begins, unless it's in quotation marks as in CSV.
-pub fn read_name_after_date(field: Str) -> Text {
-  if cut_quoted_name(field, allows_dashed_note: true) is some((name, _)) { return name }
-  unquoted_name(before_dashed_note(before_colon_note(field)).cut_in(cell_ends).0)
-}
-
 // If the line's own date was mistyped, then the one that was found is a note's. What gives that
 // away is the start of the note, or else the mistyped date among the words of the name.
-pub fn read_name_before_date(text: Str) -> Text {
+pub fn read_name_before_date(before: Str) -> Text {
+  spaced = Form.name_first.with_ordinary_spaces(before)
+  text = spaced.trim_suffix(" \"")  // That mark is the date's own.
   field = text[text.skip(0, " ")..]
   (name, between) = cut_quoted_name(field, allows_dashed_note: false) else {
     cell = before_colon_note(field).cut_in(cell_ends).0

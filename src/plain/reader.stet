@@ -6,11 +6,10 @@ import ../problems { Problem }
 import ../safe_names { is_safe }
 import ../shapes { date_shape }
 import ./bullets { begins_with_bullet }
-import ./cells { is_any_space, is_no_break_space, with_ordinary_spaces }
 import ./clocks { read_time }
 import ./dates { find_date }
 import ./headings { is_heading }
-import ./names { next_field, read_name_after_date, read_name_before_date }
+import ./names { read_name_after_date, read_name_before_date }
 import ./notes { before_colon_note, is_at_most_a_note }
 
 const byte_order_mark = "\u{feff}"
@@ -57,14 +56,8 @@ fn parse(line: Str) -> Entry {
 }
 
 fn read_date_first(after: Str) -> (Duration, Text) {
-  // A no-break space counts as a space only as far as the name. After that, it begins no note.
-  spaced = with_ordinary_spaces(after, is_no_break_space)
-  (since_midnight, rest) = read_time(spaced, :date_first)
-  field = next_field(rest)
-  if field.starts_with(": ") { fail Problem.no_name }
-  lead = spaced[..spaced.size - field.size]
-  start = if spaced == after { lead.size } else { after.first_chars(lead.char_count()).size }
-  (since_midnight, read_name_after_date(after[start..]))
+  (since_midnight, rest) = read_time(after, :date_first)
+  (since_midnight, read_name_after_date(rest))
 }
 
 // In "Fri 2024-03-01 Ada" or "- Ada 2024-03-01", what comes first isn't the name.
@@ -74,6 +67,5 @@ fn read_name_first(before: Str, after: Str) -> (Duration, Text) {
     fail Problem.stray_words
   }
 
-  spaced = with_ordinary_spaces(before, is_any_space)
-  (since_midnight, read_name_before_date(spaced.trim_suffix(" \"")))
+  (since_midnight, read_name_before_date(before))
 }
