@@ -4,6 +4,13 @@ import ./cells { after_char, cell_borders, is_no_break_space }
 
 pub type Form = date_first | name_first
 
+const spaces_and_quotes = ascii_set(" \"")
+
+// `start` is all that the line has before its date.
+pub fn Form.of_start(start: Str) -> Form {
+  if start.trim_chars(spaces_and_quotes).is_empty() { :date_first } else { :name_first }
+}
+
 // A no-break space counts only on the way from a date to the name after it.
 pub fn Form.is_space(self, c: Char) -> Bool {
   c == ' ' or (self is :date_first and is_no_break_space(c))

@@ -43,3 +43,7 @@ fn unquote(text: Str, marks: Quotes) -> (Text, Str) {
     name.add(marks.close)
   }
 }
+
+pub fn is_between_curly_marks(text: Str) -> Bool {
+  text.starts_with(Quotes.curly.open) and text.ends_with(Quotes.curly.close)
+}

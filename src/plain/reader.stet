@@ -1,19 +1,17 @@
 // Reads one line of a plain record: who did something, and when.
-import time
 import unicode
 import ../entries { Entry }
 import ../problems { Problem }
 import ../safe_names { is_safe }
-import ../shapes { date_shape }
 import ./bullets { begins_with_bullet }
 import ./clocks { read_time }
-import ./dates { find_date }
+import ./dates { cut_at_date, find_date }
+import ./forms { Form }
 import ./headings { is_heading }
 import ./names { read_name_after_date, read_name_before_date }
 import ./notes { before_colon_note, is_at_most_a_note }
 
 const byte_order_mark = "\u{feff}"
-const spaces_and_quotes = ascii_set(" \"")
 
 // Returns none for a blank line, a comment or a heading. A line means the same wherever it stands,
 // so that records can be sorted, or joined together.
@@ -42,30 +40,21 @@ spec fn is_skipped(bytes: [u8]) -> Bool {
 
 // The date may come before the name or after it. A note may follow both, and is ignored.
 fn parse(line: Str) -> Entry {
-  start = find_date(line) else fail Problem.no_date
-  end = start + date_shape.size
-  date = time.Date.parse(line[start..end]) else fail Problem.bad_date
-  (before, after) = (line[..start], line[end..])
-  (since_midnight, name) = if before.trim_chars(spaces_and_quotes).is_empty() {
-    read_date_first(after)
-  } else {
-    read_name_first(before, after)
+  (before, date, after) = cut_at_date(line)
+  form = Form.of_start(before)
+
+  // Once the name has been given, a colon and a space begin a note, and never lead to a time.
+  timed = if form is :name_first { before_colon_note(after) } else { after }
+  (since_midnight, rest) = read_time(timed, form)
+  if begins_with_bullet(line) { fail Problem.stray_words }
+  name = match form {
+    :date_first => read_name_after_date(rest)
+    :name_first => {
+      // With more words after the date, as in "Fri 2024-03-01 Ada", what came first isn't the name.
+      if not is_at_most_a_note(rest.trim_prefix("\"")) { fail Problem.stray_words }
+      read_name_before_date(before)
+    }
   }
 
   Entry { at: date.start_of_day() + since_midnight, date, name }
-}
-
-fn read_date_first(after: Str) -> (Duration, Text) {
-  (since_midnight, rest) = read_time(after, :date_first)
-  (since_midnight, read_name_after_date(rest))
-}
-
-// In "Fri 2024-03-01 Ada" or "- Ada 2024-03-01", what comes first isn't the name.
-fn read_name_first(before: Str, after: Str) -> (Duration, Text) {
-  (since_midnight, rest) = read_time(before_colon_note(after), :name_first)
-  if begins_with_bullet(before) or not is_at_most_a_note(rest.trim_prefix("\"")) {
-    fail Problem.stray_words
-  }
-
-  (since_midnight, read_name_before_date(before))
 }

@@ -1,3 +1,4 @@
+import time
 import ../written { Loose, Note, Spelling, Stamp }
 
 fn read(line: Str) -> Text {
