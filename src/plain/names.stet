@@ -9,7 +9,7 @@ import ./dashes {
 import ./dates { is_like_a_date }
 import ./forms { Form }
 import ./notes { before_colon_note, before_dashed_note }
-import ./quotes { cut_quoted_name, ends_within_marks }
+import ./quotes { quoting_of }
 import ./time_words { mentions_a_time }
 
 // `rest` is all that follows the date and its time. The name ends where a note begins, unless it's
@@ -20,8 +20,11 @@ pub fn read_name_after_date(rest: Str) -> Text {
     fail Problem.no_name
   }
 
-  if cut_quoted_name(field, allows_dashed_note: true) is some((name, _)) { return name }
-  unquoted_name(before_dashed_note(before_colon_note(field)).cut_in(cell_ends).0)
+  match quoting_of(field, :date_first) {
+    :quoted(name, _) => checked_name(name)
+    :unquoted(curly_size) =>
+      unquoted_name(before_dashed_note(before_colon_note(field)).cut_in(cell_ends).0, curly_size)
+  }
 }
 
 // Steps over the end of the date's cell, but no more, so that an empty name isn't mistaken for the
@@ -42,11 +45,14 @@ pub fn read_name_before_date(before: Str) -> Text {
   spaced = Form.name_first.with_ordinary_spaces(before)
   text = spaced.trim_suffix(" \"")  // That mark is the date's own.
   field = text[text.skip(0, " ")..]
-  (name, between) = cut_quoted_name(field, allows_dashed_note: false) else {
-    cell = before_colon_note(field).cut_in(cell_ends).0
-    bare = unquoted_name(without_trailing_dashes(cell))
-    if bare.words().any(word => is_like_a_date(word)) { fail Problem.date_like_name }
-    (bare, field[cell.size..])
+  (name, between) = match quoting_of(field, :name_first) {
+    :quoted(inside, rest) => (checked_name(inside), rest)
+    :unquoted(curly_size) => {
+      cell = before_colon_note(field).cut_in(cell_ends).0
+      bare = unquoted_name(without_trailing_dashes(cell), curly_size)
+      if bare.words().any(word => is_like_a_date(word)) { fail Problem.date_like_name }
+      (bare, field[cell.size..])
+    }
   }
 
   if not unicode.trim_where(between, may_stand_before_date).is_empty() { fail Problem.early_note }
@@ -56,10 +62,12 @@ pub fn read_name_before_date(before: Str) -> Text {
 // A quotation mark may be the date's own, or an empty cell's.
 fn may_stand_before_date(c: Char) -> Bool { c.is_space() or is_dash(c) or c is ',' | ':' | '"' }
 
-fn unquoted_name(cell: Str) -> Text {
+fn unquoted_name(cell: Str, curly_size: Int) -> Text {
   bare = unicode.trim(without_trailing_dash(cell.trim().trim_suffix(":")))
-  if is_only_a_dash(bare) { fail Problem.no_name }
-  if ends_within_marks(bare) { fail Problem.stray_words }
+  if bare.is_empty() or is_only_a_dash(bare) { fail Problem.no_name }
+
+  // The name has to go on past its opening curly marks, so “Okafor, Ife” Jr isn't cut to “Okafor.
+  if bare.size <= curly_size { fail Problem.stray_words }
   if mentions_a_time(bare) { fail Problem.unclear_time }
   checked_name(bare)
 }
