@@ -32,7 +32,7 @@ fn may_lead_to_date(before: Str) -> Bool {
   if last_char(before) is some(c) and is_no_break_space(c) { return true }
 
   // A straight mark is a border, so a date may touch a quoted name. Curly marks work the same way.
-  is_between_curly_marks(before.trim_start())
+  is_between_curly_marks(before)
 }
 
 // Recognizes 2024-3-5 and 05/03/2024, but not a phone number such as 555-010-0199.

@@ -50,5 +50,5 @@ fn unquote(text: Str, marks: Quotes) -> (Text, Str?) {
 }
 
 pub fn is_between_curly_marks(text: Str) -> Bool {
-  text.starts_with(Quotes.curly.open) and text.ends_with(Quotes.curly.close)
+  text.ends_with(Quotes.curly.close) and text.trim_start().starts_with(Quotes.curly.open)
 }
