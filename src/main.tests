@@ -1,5 +1,6 @@
 // These tests run the real main on a simulated machine.
 import server/scenarios { CommandResult, run_command, write_file }
+import ./rendered { poster_of, rows_of }
 import ./samples { record_of }
 
 const letters = "2024-03-01 Ada\n2024-03-02 Ada\n2024-03-05 Ben\n2024-03-09 Ada\n"
@@ -20,9 +21,9 @@ test "a record comes from a file or from standard input" with scenarios {
 test "the whole poster is printed, as wide as was asked" with scenarios {
   with_tool(() => {
     lines = List.filled_by(28, at => "2024-02-{(at + 1).zero_pad(2)} P{at}").join("\n")
-    drawn = poster.draw(record_of(lines), Design { width: 61, half_life: 30h })
+    drawn = poster_of(record_of(lines), Design { width: 61, half_life: 30h })
     expect run_command("--width 61 --half-life 30h", input: lines)
-      == CommandResult { exit_code: 0, stdout: print.render(drawn, :plain) }
+      == CommandResult { exit_code: 0, stdout: drawn }
   })
 }
 
@@ -76,7 +77,7 @@ test "with no data a crew is invented, and the poster says how to see it again" 
 
 test "a seed invents the crew that it always has" with scenarios {
   with_tool(() => {
-    rows = rows_of(run_command("--seed 3"))
+    rows = trimmed_rows(run_command("--seed 3"))
     expect rows.has("168 pushes of air by a crew of 6, 18 Mar 2023 to 28 Jan 2024")
     expect rows.has("Without Selam, the furnace would have stood cold")
     expect rows.has("▐ 31 DAYS 4 HOURS 11 MINUTES LONGER ▌")
@@ -114,12 +115,13 @@ test "people in a plain record can be swapped and joined" with scenarios {
       2024-03-17 Ruth
       """
     expect run_command("--rename tom=Ann --rename Ann=Tom --rename Tommy=Tom", input: typed)
-      == CommandResult { exit_code: 0, stdout: poster_of(meant) }
+      == result_for(meant)
   })
 }
 
-fn poster_of(plain: Str) -> Text {
-  print.render(poster.draw(record_of(plain), Design {}), :plain)
+// What a run gives if it reads its input as this plain record.
+fn result_for(plain: Str) -> CommandResult {
+  CommandResult { exit_code: 0, stdout: poster_of(record_of(plain)) }
 }
 
 fn expect_refusal(result: CommandResult, exit_code: Int, reason: Str) {
@@ -146,7 +148,7 @@ test "a wrong rename is refused before the input, and one for nobody after it" w
 }
 
 fn chat_result(plain: Str, counts: Str) -> CommandResult {
-  CommandResult { exit_code: 0, stdout: poster_of(plain), stderr: "{counts}\n" }
+  CommandResult { ..result_for(plain), stderr: "{counts}\n" }
 }
 
 test "a chat gets its plain record's poster, and a count of its lines" with scenarios {
@@ -240,21 +242,19 @@ test "a phone's notices can be ignored, and its numbers given names" with scenar
 }
 
 // The rows inside the frame, without the spaces around them.
-fn rows_of(result: CommandResult) -> List<Text> {
+fn trimmed_rows(result: CommandResult) -> List<Text> {
   expect result.exit_code == 0
-  result.stdout.lines().map(line => {
-    Text(line.char_list()[3..line.char_count() - 3].map(c => "{c}").join("").trim())
-  })
+  rows_of(result.stdout).map(row => "{row.trim()}")
 }
 
 // With --top, the bill ends at the row `last_kept` and a line for the others, and all else stays.
 fn expect_shortened(command: Str, input: Str, top: Int, last_kept: Str, others: Str) {
   whole = run_command(command, input: input)
   short = run_command("{command} --top {top}", input: input)
-  rows = rows_of(whole)
+  rows = trimmed_rows(whole)
   cut = rows.find_last_where(row => row.ends_with(last_kept)) else panic("it's on the bill")
   picture = rows.find_where(row => row.contains("AT THE BELLOWS")) else panic("there's a picture")
-  expect rows_of(short) == rows[..cut + 1] + ["", "{others}", ""] + rows[picture..]
+  expect trimmed_rows(short) == rows[..cut + 1] + ["", "{others}", ""] + rows[picture..]
   expect short.stderr == whole.stderr
 }
 
@@ -283,7 +283,7 @@ test "--top can stop among the wrapped captions of a narrow bill" with scenarios
     seven = "2024-03-01 Ada\n2024-03-02 Ben\n2024-03-05 Cy\n2024-03-12 Dawit\n2024-03-14 Ada\n"
       + "2024-03-20 Eve\n2024-03-21 Fanta\n2024-03-28 Ben\n2024-04-04 Ada\n2024-04-06 Dawit\n"
       + "2024-04-15 Gus\n"
-    rows = rows_of(run_command("--half-life 2d --width 60 --top 6", input: seven)).join("\n")
+    rows = trimmed_rows(run_command("--half-life 2d --width 60 --top 6", input: seven)).join("\n")
     expect rows.contains("without Fanta\n(1 push)\n\nand 1 other, with 1 push of air\n\n─")
   })
 }
@@ -291,7 +291,7 @@ test "--top can stop among the wrapped captions of a narrow bill" with scenarios
 test "--top 1 names both of a tie for the top" with scenarios {
   with_tool(() => {
     tied = "2024-01-01 Ben\n2024-01-01 Ada\n2024-02-01 Cy\n"
-    rows = rows_of(run_command("--width 60 --half-life 1d --top 1", input: tied)).join("\n")
+    rows = trimmed_rows(run_command("--width 60 --half-life 1d --top 1", input: tied)).join("\n")
     expect rows.contains("Without any one of Ada and Ben, the furnace would\n")
     expect rows.contains("with 2 pushes of air between them\n\nand 1 other, with 1 push of air\n")
   })
@@ -326,8 +326,7 @@ test "--top shortens an invented crew's bill, which is still called invented" wi
 test "--top changes nothing if nobody is left to sum up, however large it is" with scenarios {
   with_tool(() => {
     for top in ["4", "04", "+4", "5", "99999999999999999999999999"] {
-      expect run_command("--top {top}", input: cousins())
-        == CommandResult { exit_code: 0, stdout: poster_of(cousins()) }
+      expect run_command("--top {top}", input: cousins()) == result_for(cousins())
     }
   })
 }
@@ -368,7 +367,7 @@ test "a dash between the date and the name is nobody's name" with scenarios {
       + "2024-03-10 18:30\t—\tBen\tweeded\n2024-03-16\u{a0}-\u{a0}Ada - dug\nTom\t-\t2024-03-19\n"
     meant = "2024-03-01 Ada\n2024-03-03 Tom\n2024-03-09 Tom\n"
       + "2024-03-10 18:30 Ben\n2024-03-16 Ada\n2024-03-19 Tom\n"
-    expect run_command("", input: typed) == CommandResult { exit_code: 0, stdout: poster_of(meant) }
+    expect run_command("", input: typed) == result_for(meant)
   })
 }
 
@@ -420,7 +419,7 @@ test "names in curly quotation marks aren't cut at a comma" with scenarios {
       2024-03-15 "Okafor, Ben"
       2024-03-17 "Ann - plot 4"
       """
-    expect run_command("", input: typed) == CommandResult { exit_code: 0, stdout: poster_of(meant) }
+    expect run_command("", input: typed) == result_for(meant)
     expect_refusal(run_command("", input: "{typed}\n2024-03-19 “Okafor, Cy"), 1, "line 7")
   })
 }
@@ -472,7 +471,7 @@ test "a dash that touches a name is part of it" with scenarios {
       2024-03-17 "Ann - plot 4"
       2024-03-20 Tom
       """
-    expect run_command("", input: typed) == CommandResult { exit_code: 0, stdout: poster_of(meant) }
+    expect run_command("", input: typed) == result_for(meant)
   })
 }
 
@@ -497,7 +496,7 @@ test "a spreadsheet's file is read, though not a time in its third column" with 
       2024-03-15 07:05 Tom
       """
     write_file("plot.csv", "{typed}\n".replace("\n", "\r\n"))
-    expect run_command("plot.csv") == CommandResult { exit_code: 0, stdout: poster_of(meant) }
+    expect run_command("plot.csv") == result_for(meant)
   })
 }
 

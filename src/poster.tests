@@ -1,9 +1,6 @@
 import unicode
+import ./rendered { poster_of }
 import ./samples { Turns, record_from, record_of }
-
-fn plain(record: Record, design: Design = Design {}) -> Text {
-  print.render(draw(record, design), :plain)
-}
 
 fn expect_whole_frame(poster: Str, width: Int) {
   for line in poster.lines() {
@@ -13,9 +10,9 @@ fn expect_whole_frame(poster: Str, width: Int) {
 }
 
 test "any record fills the frame exactly, in whatever order it comes" (turns: Turns, width: Width) {
-  poster = plain(record_from(turns), Design { width })
+  poster = poster_of(record_from(turns), Design { width })
   expect_whole_frame(poster, width)
-  expect poster == plain(record_from(turns.reversed()), Design { width })
+  expect poster == poster_of(record_from(turns.reversed()), Design { width })
   expect poster.contains("IMAGINED FURNACE")
 }
 
@@ -24,7 +21,7 @@ test "a poster says that its crew is invented just when it is, and that its furn
   width: Width,
   seed: Int?,
 ) {
-  poster = plain(record_from(turns), Design { width, invented_from: seed })
+  poster = poster_of(record_from(turns), Design { width, invented_from: seed })
   words = poster.replace("║", " ").replace("●", " ").words().list().join(" ")
   expect words.contains("invented") == (seed is not none)
   if seed is some(given) {
@@ -48,12 +45,12 @@ test "an awkward name doesn't break the frame" {
   )
   lines = each("2024-01-01 {name}\n2024-01-09 Ben", "2024-01-01 Ben\n2024-01-09 {name}")
   width = each(60, 61, 80)
-  expect_whole_frame(plain(record_of(lines), Design { width }), width)
+  expect_whole_frame(poster_of(record_of(lines), Design { width }), width)
 }
 
 test "nor does any name that can be read" (name: Text) {
   record = (record.parse("2024-01-01 {name}\n2024-01-09 Ben") catch _ { return }) else return
-  expect_whole_frame(plain(record, Design { width: 60 }), 60)
+  expect_whole_frame(poster_of(record, Design { width: 60 }), 60)
 }
 
 // These change their width, or their neighbors', when they're joined, spaced out or capitalized.
@@ -99,7 +96,7 @@ test "nor does a name of awkward pieces, at any place on the bill" (
     own = "2024-06-01 {name}\n" + if is_tied { "2024-08-01 x{name}\n" } else { "" }
     lines = "{others}{own.repeat(pushes)}2024-12-01 P0"
     record = (record.parse(lines) catch _ { return }) else panic("there are entries")
-    expect_whole_frame(plain(record, Design { width, half_life: 24h }), width)
+    expect_whole_frame(poster_of(record, Design { width, half_life: 24h }), width)
   }
 }
 
@@ -107,7 +104,7 @@ test "nor does a name of awkward pieces, at any place on the bill" (
 fn rescue_by(name: Str) -> Text {
   chatter = "2024-01-01 Chatty\n".repeat(8) + "2024-12-31 Chatty\n".repeat(200)
   quiet = "2024-04-01 {name}\n2024-07-01 {name}\n2024-10-01 {name}\n"
-  plain(record_of(chatter + quiet), Design { half_life: 24h })
+  poster_of(record_of(chatter + quiet), Design { half_life: 24h })
 }
 
 // Where the poster has the first row of these words in this lettering.
@@ -135,7 +132,7 @@ test "if the headliner's name can't be drawn, no other words are" {
 
 test "dates are printed as they were written, and not in UTC" {
   lines = "2024-03-01 01:00+03:00 Ada\n2024-03-03 01:00+03:00 Ada\n2024-03-04 23:00-05:00 Ben"
-  poster = plain(record_of(lines), Design { width: 120, half_life: 24h })
+  poster = poster_of(record_of(lines), Design { width: 120, half_life: 24h })
   expect poster.contains("by a crew of 2, 1 Mar 2024 to 4 Mar 2024")
   expect poster.contains("Ada, alone for 2 days: 2 pushes, 1 Mar 2024 to 3 Mar 2024.")
   expect poster.contains("Ada, on 3 Mar 2024, with under a minute to spare.")
@@ -144,7 +141,7 @@ test "dates are printed as they were written, and not in UTC" {
 
 test "a tie shares the top of the bill" {
   poster =
-    plain(record_of("2024-01-01 Ben\n2024-01-01 Ada\n2024-02-01 Cy"), Design { half_life: 24h })
+    poster_of(record_of("2024-01-01 Ben\n2024-01-01 Ada\n2024-02-01 Cy"), Design { half_life: 24h })
   expect find_drawn(poster, each("Ada", "Ben"), :giant) is not none
   expect poster.contains("Without any one of Ada and Ben,") and poster.contains(" 1 DAY LONGER ")
 }
@@ -156,15 +153,15 @@ test "a headliner called ^_^ gets the plaque, and not one giant underscore" {
 
 test "a tie for the top of the bill isn't split to name only one" {
   lines = "2024-01-01 Ben\n2024-01-01 Ada\n2024-02-01 Cy"
-  poster = plain(record_of(lines), Design { half_life: 24h, top: 1 })
-  expect poster == plain(record_of(lines), Design { half_life: 24h, top: 2 })
+  poster = poster_of(record_of(lines), Design { half_life: 24h, top: 1 })
+  expect poster == poster_of(record_of(lines), Design { half_life: 24h, top: 2 })
   expect poster.contains("Without any one of Ada and Ben,") and not poster.contains("SUPPORTED")
   expect poster.contains("  and 1 other, with 1 push of air  ")
 }
 
 test "the others' numbers have commas, and their line wraps like a caption" {
   crowd = List.filled_by(1000, at => "2024-02-01 P{at}\n".repeat(3)).join("")
-  poster = plain(record_of("2024-01-01 Ada\n{crowd}"), Design { width: 60, top: 1 })
+  poster = poster_of(record_of("2024-01-01 Ada\n{crowd}"), Design { width: 60, top: 1 })
   expect poster.contains("║  and 1,000 others, with 3,000 pushes of air between  ║")
   expect poster.contains("║                         them                         ║")
 }

@@ -7,14 +7,9 @@ import ./lettering
 import ./model { Credit }
 import ./poster { Design, Width }
 import ./print
+import ./rendered { frame_thickness, inside_frame, poster_of, rows_of }
 import ./samples { record_with, scattered }
 import ./wording
-
-// The rows inside the frame.
-fn rows_of(found: [Entry], design: Design) -> List<Text> {
-  text = print.render(poster.draw(record_with(found), design), :plain)
-  text.lines().map(line => line.char_list()[3..line.char_count() - 3].map(c => "{c}").join(""))
-}
 
 // Text is compared without its spaces, so that it doesn't matter where a row breaks.
 fn squeezed(text: Str) -> Text { text.words().list().join("") }
@@ -72,7 +67,7 @@ fn last_line(others: [Credit]) -> Text {
 fn expect_true_bill(found: [Entry], half_life: Duration, width: Width, top: Top? = none) {
   everyone = model.places(found, half_life)
   (places, others) = model.named_and_others(everyone, top)
-  rows = rows_of(found, Design { width, half_life, top })[5..]
+  rows = rows_of(poster_of(record_with(found), Design { width, half_life, top }))[5..]
   (title, below) =
     cut_at(without(squeezed(rows.join("")), ["─"]), "AT AN IMAGINED FURNACE IN ANCIENT AKSUM")
   crew = everyone.sum(tie => tie.size)
@@ -163,7 +158,7 @@ test "everyone has one lane in the bill's order, and one last appearance, latest
 ) {
   found = crew_of(size, seed)
   names = model.places(found, 5h).flat_map(tie => tie.map(credit => credit.name))
-  rows = rows_of(found, Design { half_life: 5h })
+  rows = rows_of(poster_of(record_with(found), Design { half_life: 5h }))
   axis = (rows.find_where(row => row.contains("embers")) else panic("there's a band")) + 2
   key = rows.find_where(row => row.contains("each stroke")) else panic("there's a key")
   labels = rows[axis + 1..key].map(row => squeezed(without(row, ["│", "║"])))
@@ -203,10 +198,10 @@ test "a person's robe, name and strokes are all one color, which is theirs alone
 ) {
   found = scattered(List.filled_by(size, at => "N{at.zero_pad(2)}"), seed)
   design = Design { half_life: 5h, width: if is_wide { 260 } else { 80 } }
-  all = print.render(poster.draw(record_with(found), design), :ansi256).lines()
+  all = poster_of(record_with(found), design, :ansi256).lines()
   top = all.find_where(line => line.contains("AT THE BELLOWS")) else panic("there's a picture")
   end = all.find_where(line => line.contains("each stroke")) else panic("there's a key")
-  rows = all[top + 2..end].map(line => cells_of(line)).map(row => row[3..row.size - 3].list())
+  rows = all[top + 2..end].map(line => inside_frame(cells_of(line)))
   (picture, labels, chart) = (rows[..9], rows[9], rows[10..])
   crew_codes = List.filled_by(12, at => print.crew_ink(at).code)
 
@@ -229,14 +224,15 @@ test "a person's robe, name and strokes are all one color, which is theirs alone
 
 // The rows inside the frame, in color. The lights beside them have to alternate.
 fn lit_rows(found: [Entry], design: Design) -> List<List<Cell>> {
-  all = print.render(poster.draw(record_with(found), design), :ansi256).lines()
-  rows = all[3..all.size - 3].map(line => cells_of(line))
+  all = poster_of(record_with(found), design, :ansi256).lines()
+  rows = inside_frame(all).map(line => cells_of(line))
   for at, row in rows {
     side = if at % 2 == 0 { "║●║" } else { "║ ║" }
-    expect text_of(row.first_items(3)) == side and text_of(row.last_items(3)) == side
+    expect text_of(row.first_items(frame_thickness)) == side
+    expect text_of(row.last_items(frame_thickness)) == side
   }
 
-  rows.map(row => row[3..row.size - 3].list())
+  rows.map(row => inside_frame(row))
 }
 
 fn row_with(rows: [List<Cell>], words: [Text]) -> Int? {
