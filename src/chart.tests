@@ -1,4 +1,4 @@
-import ./samples { Turns, entries_from, entry, record_from, record_of, record_with }
+import ./samples { Turns, entries_from, entry, record_from, record_of, record_with, show_of }
 
 fn drawn(show: Show, width: Int) -> List<Text> {
   print.render(draw(show, width), :plain).lines().map(line => "{line.trim_end()}")
@@ -7,7 +7,7 @@ fn drawn(show: Show, width: Int) -> List<Text> {
 // Ada's 32 pushes last seven days, and what's left of them stretches Ben's by a little.
 test "the heat climbs and cools above each person's strokes" {
   lines = "2024-01-01 Ada\n".repeat(32) + "2024-01-13 Ben\n" + "2024-01-21 Ben\n".repeat(4)
-  chart = drawn(Show(record_of(lines), 24h, _ => []), 32)
+  chart = drawn(show_of(record_of(lines), 24h), 32)
   expect chart[..16].join("\n") == """
        hottest █
                ██
@@ -30,7 +30,7 @@ test "the heat climbs and cools above each person's strokes" {
 }
 
 test "every push is one stroke in its person's color, unless the key says more" (turns: Turns) {
-  show = Show(record_from(turns), none, _ => [])
+  show = show_of(record_from(turns))
   spans = draw(show, 72).flat_map(line => line)
   is_one_each = spans.any(part => part.text.contains("is one push"))
   for name in show.record.names {
@@ -46,7 +46,7 @@ test "every push is one stroke in its person's color, unless the key says more" 
 test "a stroke stands in its own lane, under the time of its push" (turns: Turns) {
   // With these two, the record is 60 columns of 7 hours.
   found = [entry("zed", 0h), entry("zed", 420h)] + entries_from(turns)
-  chart = drawn(Show(record_with(found), none, _ => []), 72)
+  chart = drawn(show_of(record_with(found)), 72)
   for turn in turns {
     label = "{turn.who.name.pad_start(10)} "
     lane = chart.first_where(row => row.starts_with(label)) else panic("no lane")
@@ -59,7 +59,7 @@ test "a stroke stands in its own lane, under the time of its push" (turns: Turns
 test "lanes whose labels would be the same have whole names above them instead" {
   lines = "2024-03-01 Alexandra Whitfield\n2024-03-04 Alexandra Whitmore\n"
     + "2024-03-08 Alexandra Whitfield\n2024-03-10 Christopher Lee\n2024-03-14 Tom\n"
-  expect drawn(Show(record_of(lines), none, _ => []), 52)[9..15].join("\n") == """
+  expect drawn(show_of(record_of(lines)), 52)[9..15].join("\n") == """
     Alexandra Whitfield
                │                    │
     Alexandra Whitmore
@@ -98,7 +98,7 @@ test "every lane has a label that no other has, or else its person's whole name 
 
   // Each pushes three times at once, so each lane is two rows high.
   found = List.filled_by(3 * crew.size, at => entry(crew[at / 3].typed, 5h * (at / 3)))
-  show = Show(record_with(found), none, _ => [])
+  show = show_of(record_with(found))
   lines = draw(show, width)
   var at = 9
   for position, act in show.bill.acts {

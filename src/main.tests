@@ -1,7 +1,7 @@
 // These tests run the real main on a simulated machine.
 import server/scenarios { CommandResult, run_command, write_file }
 import ./rendered { poster_of, rows_of }
-import ./samples { record_of }
+import ./samples { cousins, record_of }
 
 const letters = "2024-03-01 Ada\n2024-03-02 Ada\n2024-03-05 Ben\n2024-03-09 Ada\n"
 
@@ -256,17 +256,6 @@ fn expect_shortened(command: Str, input: Str, top: Int, last_kept: Str, others: 
   picture = rows.find_where(row => row.contains("AT THE BELLOWS")) else panic("there's a picture")
   expect trimmed_rows(short) == rows[..cut + 1] + ["", "{others}", ""] + rows[picture..]
   expect short.stderr == whole.stderr
-}
-
-fn cousins() -> Text {
-  days = [
-    ("Tom", "01-04 01-09 01-12 01-19 01-28 02-02 04-27 05-01 05-04 05-11 05-17 08-25 08-29 09-06"),
-    ("Tom", "09-13 12-12 12-19 12-24"),
-    ("Mina", "01-06 01-26 04-28 05-24 08-24 09-14 12-14"),
-    ("Ife", "01-15 02-05 05-10 09-03"),
-    ("Ruth", "03-19 07-13 10-30"),
-  ]
-  days.flat_map(((name, own)) => own.words().map(day => "2025-{day} {name}\n")).join("")
 }
 
 test "--top names the first few, and sums up the rest" with scenarios {

@@ -1,7 +1,6 @@
 import ./entries { Entry }
 import ./model
-import ./samples { Turns, entries_from, entry, record_of, record_with }
-import ./show { Show }
+import ./samples { Turns, cousins, entries_from, entry, record_of, record_with, show_of }
 
 fn fitted(lines: Str) -> Duration { fitted_furnace(record_of(lines)).half_life }
 
@@ -80,7 +79,7 @@ test "the figures and the cold time are over the true dates, at the fitted half-
 ) {
   for extra in extras {
     found = lengthened(entries_from(turns), extra) else return
-    shown = Show(record_with(found), none, _ => [])
+    shown = show_of(record_with(found))
     cold = model.cold_time(found, shown.furnace.half_life)
     expect (shown.furnace.cold_time() - cold).abs() < 0.001
     for act in shown.bill.acts {
@@ -90,12 +89,9 @@ test "the figures and the cold time are over the true dates, at the fitted half-
   }
 }
 
-const cousins: [u8] = embed "../examples/cousins.txt"
-
 test "one mistyped year leaves the cousins' half-life and their headliner alone" {
-  letters = cousins.utf8() else panic("the example is text")
   stray = each("", "1925-03-01 Mina", "2052-03-01 Mina")
-  shown = Show(record_of("{letters}{stray}"), none, _ => [])
+  shown = show_of(record_of("{cousins()}{stray}"))
   expect shown.furnace.half_life == 24h * 14 and shown.name(shown.bill.acts[0].who) == "Ruth"
 }
 

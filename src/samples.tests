@@ -1,10 +1,22 @@
-// Records for the other modules' tests.
+// Records and shows for the other modules' tests.
 import random
 import time
 import ./entries { Entry }
+import ./furnace { HalfLife }
 import ./record { Record }
+import ./show { Show }
 
 pub fn record_of(lines: Str) -> Record { record.parse(lines) else panic("the sample has entries") }
+
+const cousins_file: [u8] = embed "../examples/cousins.txt"
+
+pub fn cousins() -> Str { cousins_file.utf8() else panic("the example is text") }
+
+// Only the bill's lettering depends on which letters a name fits. This is for tests that don't look
+// at that, so no name fits any.
+pub fn show_of(take crew: Record, half_life: HalfLife? = none) -> Show {
+  Show(crew, half_life, _ => [])
+}
 
 // With so few people and hours, generated records often have ties and shared moments.
 pub type Cousin = ada | ben | cy | dee

@@ -1,8 +1,8 @@
-import ./samples { record_of }
+import ./samples { record_of, show_of }
 
 // Nobody averts any cold in a single moment, so this crew is billed alphabetically.
 fn crew_of(size: Int) -> Show {
-  Show(record_of(List.filled_by(size, at => "2024-01-01 P{at}").join("\n")), none, _ => [])
+  show_of(record_of(List.filled_by(size, at => "2024-01-01 P{at}").join("\n")))
 }
 
 test "the top of the bill stands nearest the fire, and anyone left over is counted" {

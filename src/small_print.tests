@@ -2,7 +2,7 @@ import time
 import ./entries { Entry }
 import ./furnace
 import ./model
-import ./samples { Turns, entries_from, entry, record_from, record_of, record_with }
+import ./samples { Turns, entries_from, entry, record_from, record_of, record_with, show_of }
 
 fn words_of(show: Show) -> Text {
   print.render(draw(show, 72), :plain).words().list().join(" ")
@@ -10,7 +10,7 @@ fn words_of(show: Show) -> Text {
 
 test "the small print announces the solo, the rescue and each last appearance" {
   lines = "2024-01-01 Ada\n2024-01-02 Ada\n2024-01-04 Ben\n2024-01-04 12:00 Cy"
-  words = words_of(Show(record_of(lines), 24h, _ => []))
+  words = words_of(show_of(record_of(lines), 24h))
   expect words.contains("LONGEST SOLO Ada, alone for 1 day: 2 pushes, 1 Jan 2024 to 2 Jan 2024.")
   expect words.contains("NARROWEST RESCUE Ben, on 4 Jan 2024, with 14 hours 2 minutes to spare.")
   expect words.contains("LAST APPEARANCES 4 Jan 2024 Cy 4 Jan 2024 Ben 2 Jan 2024 Ada")
@@ -18,12 +18,12 @@ test "the small print announces the solo, the rescue and each last appearance" {
 }
 
 test "no feat is made up" {
-  words = words_of(Show(record_of("2024-01-01 Ada"), none, _ => []))
+  words = words_of(show_of(record_of("2024-01-01 Ada")))
   expect words.contains("LONGEST SOLO None.") and words.contains("NARROWEST RESCUE None.")
 }
 
 test "everyone's last appearance is their latest entry" (turns: Turns) {
-  words = words_of(Show(record_from(turns), none, _ => []))
+  words = words_of(show_of(record_from(turns)))
   for turn in turns {
     if turns.any(other => other.who == turn.who and other.hour > turn.hour) { continue }
     expect words.contains(" {turn.hour / 24 + 1} Jan 1970 {turn.who.name} ")
@@ -31,7 +31,7 @@ test "everyone's last appearance is their latest entry" (turns: Turns) {
 }
 
 fn expect_true_feats(found: [Entry], half_life: furnace.HalfLife) {
-  words = words_of(Show(record_with(found), half_life, _ => []))
+  words = words_of(show_of(record_with(found), half_life))
   expect words.contains("halves in {wording.seconds(half_life.float_seconds())}.")
   expect words.contains("stood cold for {wording.seconds(model.cold_time(found, half_life))}.")
 
@@ -74,12 +74,12 @@ test "and so they do for every record of two people on six given days" {
   expect_true_feats(found, 24h)
 }
 
-expect words_of(Show(record_of("2024-01-01 Ada"), 90s, _ => []))
+expect words_of(show_of(record_of("2024-01-01 Ada"), 90s))
   .contains("halves in 1 minute 30 seconds.")
 
 test "the half-life that's printed is the very one that was used" (count: u32) {
   half_life = 1m + each(1us, 1ms, 1s, 1m) * Int(count)
-  words = words_of(Show(record_of("2024-01-01 Ada"), half_life, _ => []))
+  words = words_of(show_of(record_of("2024-01-01 Ada"), half_life))
   said = (words.cut_text("halves in ").1 else panic("it's printed")).cut_text(". ").0
   read = said.replace(",", "").words().list().chunks(2).list().sum(part => {
     unit = match part[1].trim_suffix("s") {
