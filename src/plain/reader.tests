@@ -1,10 +1,5 @@
-import time
 import ../written { Loose, Note, Spelling, Stamp }
-
-fn read(line: Str) -> Text {
-  entry = parse(line)
-  "{time.format_ms(entry.at)} {entry.name}"
-}
+import ./readings { Scrap, joined, march_by, name_on, read }
 
 test "a date and a name, in either order, with or without a note" {
   line = each(
@@ -21,7 +16,7 @@ test "a date and a name, in either order, with or without a note" {
     "Aunt May,,2024-03-01",
     `"Aunt May","2024-03-01"`,
   )
-  expect read(line) == "2024-03-01T00:00:00.000Z Aunt May"
+  expect read(line) == march_by("Aunt May", day: 1)
 }
 
 test "a time of day, with or without an offset" {
@@ -34,30 +29,31 @@ test "a time of day, with or without an offset" {
     "2024-03-01 12:30:00 +0300",
     "2024-02-29 23:30-10",
   )
-  expect read(each("{when} Zoe", "Zoe,{when}")) == "2024-03-01T09:30:00.000Z Zoe"
+  expect read(each("{when} Zoe", "Zoe,{when}")) == march_by("Zoe", day: 1, at: 9h + 30m)
 }
 
 expect "{parse("2024-02-29 23:30-10 Zoe").date}" == "2024-02-29"
-expect parse(`2024-03-01,"May, ""Aunt"": yes",x`).name == `May, "Aunt": yes`
-expect parse("2024-03-01 “Lee, Tom “Big” 6””” - dug").name == "Lee, Tom “Big” 6”"
-expect parse("“Ada”2024-03-01").name == "Ada"
-expect parse(`2024-03-01 “Ada"`) fails :unclosed_quote
-expect parse("2024-03-01 {each("“Okafor, Ife” Jr", "“Ada” -,beans")}") fails :stray_words
-expect parse("2024-03-01 ሰላም").name == "ሰላም"
-expect parse("2024-03-01 @ada:example.org: hello").name == "@ada:example.org"
-expect parse("2024-03-01 10:00 Amy").name == "Amy"
+expect name_on(`2024-03-01,"May, ""Aunt"": yes",x`) == `May, "Aunt": yes`
+expect name_on("2024-03-01 “Lee, Tom “Big” 6””” - dug") == "Lee, Tom “Big” 6”"
+expect name_on("“Ada”2024-03-01") == "Ada"
+expect read(`2024-03-01 “Ada"`) == :refused(:unclosed_quote)
+expect read("2024-03-01 {each("“Okafor, Ife” Jr", "“Ada” -,beans")}") == :refused(:stray_words)
+expect name_on("2024-03-01 ሰላም") == "ሰላም"
+expect name_on("2024-03-01 @ada:example.org: hello") == "@ada:example.org"
+expect name_on("2024-03-01 10:00 Amy") == "Amy"
 
 test "a line that would have to be guessed at is refused" {
-  expect parse(each("Ada", "01/03/2024 Ada", "12024-03-01 Ada")) fails :no_date
-  expect parse(each("2023-02-29 Ada", "2024-03-011 Ada")) fails :bad_date
-  expect parse("2024-03-01 {each("25:00", "2:30pm", "10:00+3", "1:2")} Ada") fails :bad_time
-  expect parse("2024-03-01 2:30 {each("PM", "pm:")} Ada") fails :unclear_time
-  expect parse("2024-03-01{each("", " 10:00", ",,beans", "\t\tbeans", " \u{200b}")}") fails :no_name
-  expect parse("{each(",", "\t", `"",`)}2024-03-01,beans") fails :no_name
-  expect parse("Aunt May: posted on 2024-03-01") fails :early_note
-  expect parse("1/3/24 Aunt May - posted on 2024-03-01") fails :date_like_name
-  expect parse(`2024-03-01,"Ada`) fails :unclosed_quote
-  expect parse("2024-03-01 A{each("\u{1b}[2J", "\u{202e}", "\u{9b}")}da") fails :unsafe_name
+  expect read(each("Ada", "01/03/2024 Ada", "12024-03-01 Ada")) == :refused(:no_date)
+  expect read(each("2023-02-29 Ada", "2024-03-011 Ada")) == :refused(:bad_date)
+  expect read("2024-03-01 {each("25:00", "2:30pm", "10:00+3", "1:2")} Ada") == :refused(:bad_time)
+  expect read("2024-03-01 2:30 {each("PM", "pm:")} Ada") == :refused(:unclear_time)
+  expect read("2024-03-01{each("", " 10:00", ",,beans", "\t\tbeans", " \u{200b}")}")
+    == :refused(:no_name)
+  expect read("{each(",", "\t", `"",`)}2024-03-01,beans") == :refused(:no_name)
+  expect read("Aunt May: posted on 2024-03-01") == :refused(:early_note)
+  expect read("1/3/24 Aunt May - posted on 2024-03-01") == :refused(:date_like_name)
+  expect read(`2024-03-01,"Ada`) == :refused(:unclosed_quote)
+  expect read("2024-03-01 A{each("\u{1b}[2J", "\u{202e}", "\u{9b}")}da") == :refused(:unsafe_name)
 }
 
 test "whatever surrounds a date, a name that's accepted is safe to print" (
@@ -72,9 +68,9 @@ test "whatever surrounds a date, a name that's accepted is safe to print" (
 test "a zone, a pm or a second time isn't taken for a name" {
   unclear =
     each(" 10:00 GMT ", ",10:00,+03:00,", ",2:30,pm,", " 10:00:00,123 ", " 2pm ", " Ada2024-03-09 ")
-  expect parse("2024-03-01{unclear}Ben") fails :unclear_time
+  expect read("2024-03-01{unclear}Ben") == :refused(:unclear_time)
   no_offset = each("15:00-17:00", "10:00-12:01", "10:00+14:01", "10:00+0:3", "10:00 +20 100 123")
-  expect parse("2024-03-01 {no_offset} Ben") fails :bad_time
+  expect read("2024-03-01 {no_offset} Ben") == :refused(:bad_time)
 }
 
 // A line in a form that isn't offered may be refused, but mustn't be misread.
@@ -106,33 +102,36 @@ test "however a time is written, the line is read as it was meant or is refused"
 test "a name that only resembles a time is read, and in quotation marks so is any" {
   when = each("2024-03-01,", "2024-03-01 9:30,", "2024-03-01 09:30:00,", "2024-03-01 9:30 +0300 ")
   name = each("Cat", "West", "MATT", "Amy", "2Pac", "123", "+44 7700 900123", "R2-D2", "AC/DC")
-  expect parse("{when}{name}{each("", ",beans")}").name == name
+  expect name_on("{when}{name}{each("", ",beans")}") == name
   for odd in ["PM", "EST", "+03:00", "John 3:16", "2pm"] {
-    expect parse("{when}\"{odd}\",beans").name == odd
+    expect name_on("{when}\"{odd}\",beans") == odd
   }
 }
 
 // A last cell has to be the name, and nobody writes pm after an offset.
-expect parse("2024-03-01{each(" 9:30,", " ", " 09:30:00 +0300 ")}PM").name == "PM"
-expect parse("Ben,2024-03-01,9:30,am on my way").name == "Ben"
-expect read("2024-03-01 {each("23:30+14:00", "09:30Z")} Ben") == "2024-03-01T09:30:00.000Z Ben"
-expect read("2024-02-29 21:30-12:00: Ben") == "2024-03-01T09:30:00.000Z Ben"
+expect name_on("2024-03-01{each(" 9:30,", " ", " 09:30:00 +0300 ")}PM") == "PM"
+expect name_on("Ben,2024-03-01,9:30,am on my way") == "Ben"
+
+expect read("2024-03-01 {each("23:30+14:00", "09:30Z")} Ben")
+  == march_by("Ben", day: 1, at: 9h + 30m)
+
+expect read("2024-02-29 21:30-12:00: Ben") == march_by("Ben", day: 1, at: 9h + 30m)
 
 test "words that are neither the name nor a note aren't dropped" {
   line = each("- 2024-03-01 Ben", "* 2024-03-01: Ben", "Ben 2024-03-01 2pm", `2024-03-01 "Big" Tom`)
-  expect parse(line) fails :stray_words
+  expect read(line) == :refused(:stray_words)
 }
 
 test "a long dash is refused as a bullet, just as a hyphen is" {
   bullet = "{each("", "  ", "\u{feff}")}{each("-", "–", "—")}{each(" ", "  ", "\t")}"
   rest = each(": Ben", " 9:30: Ben", ", Ben", "\tBen", " Ben", "")
-  expect read_line("{bullet}2024-03-01{rest}") fails :stray_words
+  expect read("{bullet}2024-03-01{rest}") == :refused(:stray_words)
 }
 
-expect parse(each(`Ben "2024-03-01"`, `"Ben" "2024-03-01"`, `"Ben" - 2024-03-01`)).name == "Ben"
+expect name_on(each(`Ben "2024-03-01"`, `"Ben" "2024-03-01"`, `"Ben" - 2024-03-01`)) == "Ben"
 
 expect read("Ben 2024-03-01 9:30: {each("+10 points", "am here")}")
-  == "2024-03-01T09:30:00.000Z Ben"
+  == march_by("Ben", day: 1, at: 9h + 30m)
 
 table Word | typed: Str {
   name     | "Ada"
@@ -158,8 +157,6 @@ test "a note after a colon changes nothing, whatever it says" (text: Text) {
   expect parse("{line}: {note} {text}") == parse(line)
 }
 
-fn name_on(line: Str) -> Text { (read_line(line) else panic("it's an entry")).name }
-
 test "a note after a dash isn't part of the name" {
   expect name_on(each("2024-03-12 Tom - weeded", "2024-03-13 Tom – watered at 10:00")) == "Tom"
   expect name_on(each("2024-03-21 - Tom - dug", "2024-03-27 - Tom")) == "Tom"
@@ -170,27 +167,9 @@ test "a note after a dash isn't part of the name" {
 
 test "a dash begins no note on a line whose name comes first" {
   dash = each("-", "–", "—")
-  expect parse("Tom 2024-03-13 {dash} watered") fails :stray_words
-  expect parse("\"Tom\" {dash} watered 2024-03-13") fails :stray_words
+  expect read("Tom 2024-03-13 {dash} watered") == :refused(:stray_words)
+  expect read("\"Tom\" {dash} watered 2024-03-13") == :refused(:stray_words)
   expect name_on("Tom {dash} plot 4, 2024-03-13") == "Tom {dash} plot 4"
-}
-
-// Whatever would mean something elsewhere on a line.
-table Scrap | typed: Str {
-  word      | "weeded"
-  space     | " "
-  comma     | ","
-  tab       | "\t"
-  colon     | ": "
-  quote     | `"`
-  hyphen    | " - "
-  long_dash | " — "
-  date      | "2030-05-05"
-  clock     | "10:00"
-  offset    | "+03:00"
-  pm        | "pm"
-  zone      | "EST"
-  escape    | "\u{1b}[2J"
 }
 
 test "a one-line note after a dash changes nothing, whatever it says" (
@@ -200,11 +179,7 @@ test "a one-line note after a dash changes nothing, whatever it says" (
   is_windows: Bool,
 ) {
   end = if is_windows { "\r" } else { "" }
-  for note in [
-    "",
-    scraps.map(scrap => scrap.typed).join(""),
-    text.replace("\r", "").replace("\n", ""),
-  ] {
+  for note in ["", joined(scraps), text.replace("\r", "").replace("\n", "")] {
     for when in ["2024-03-01", "2024-03-01 9:30", "2024-03-01 09:30:00 +0300", `"2024-03-01"`] {
       for gap in [" ", ",", "\t", ": ", " - ", " – "] {
         line = "{when}{gap}{spelling.typed}"
@@ -251,7 +226,7 @@ test "a lone quotation mark in a name doesn't hide the dash after it" {
 }
 
 test "an unclear line that's also a good line is read as README.md says" {
-  expect read("2024-03-01 10:00-11:00 Ben") == "2024-03-01T21:00:00.000Z Ben"
+  expect read("2024-03-01 10:00-11:00 Ben") == march_by("Ben", day: 1, at: 21h)
   name = each("Ben:hi", "Fri Ben", "NPT Ben")
   expect name_on("2024-03-01 10:00 {name}") == name
   expect name_on("Fri,2024-03-01,Ada") == "Fri" and name_on("see you 2024-05-01") == "see you"

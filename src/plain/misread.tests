@@ -2,28 +2,9 @@
 // built from what it means, so the test knows the right answer without asking the program.
 import time
 import unicode
-import ./plain/reader
-import ./problems { Problem }
-import ./shapes { date_shape, has_shape }
-import ./written { Note, Rows, Spelling }
-
-type Reading = entry(at: Moment, name: Text) | refused(Problem) | skipped
-
-fn read(line: Str) -> Reading {
-  found = reader.read_line(line) catch problem { return :refused(problem) }
-  if found is some(entry) { :entry(entry.at, entry.name) } else { :skipped }
-}
-
-// The entry that's meant, at the start of 5 March 2024 in UTC.
-fn march_by(name: Str) -> Reading { :entry(Moment.epoch() + 24h * 19_787, name) }
-
-table Separator | typed: Str {
-  comma         | ","
-  spaced_comma  | " , "
-  tab           | "\t"
-  colon         | ": "
-  empty_cell    | ",,"
-}
+import ../shapes { date_shape, has_shape }
+import ../written { Note, Rows, Spelling }
+import ./readings { Blank, Scrap, Separator, When, joined, march_by, read, typed_blanks }
 
 table Joint | typed: Str {
   hyphen    | "-"
@@ -94,32 +75,11 @@ table Dash | typed: Str {
   em       | "—"
 }
 
-table Blank   | typed: Str {
-  space       | " "
-  tab         | "\t"
-  no_break    | "\u{a0}"
-  narrow      | "\u{202f}"
-  figure      | "\u{2007}"
-  thin        | "\u{2009}"
-  ideographic | "\u{3000}"
-}
-
-fn typed(blanks: [Blank]) -> Text { blanks.map(blank => blank.typed).join("") }
-
 // A dash with at least one blank on each side.
 data SpacedDash { before: List<Blank>, dash: Dash, first_after: Blank, after: List<Blank> }
 
 fn SpacedDash.typed(self) -> Text {
-  "{typed(@before)}{@dash.typed}{@first_after.typed}{typed(@after)}"
-}
-
-// Each is the start of 5 March 2024 in UTC.
-table When | typed: Str {
-  day      | "2024-03-05"
-  clock    | "2024-03-05 0:00"
-  utc      | "2024-03-05 00:00:00 UTC"
-  offset   | "2024-03-05 3:00 +0300"
-  quoted   | `"2024-03-05"`
+  "{typed_blanks(@before)}{@dash.typed}{@first_after.typed}{typed_blanks(@after)}"
 }
 
 const field_ends: List<Text> = [" ", "\t", "\u{a0}", "\u{202f}", ", ", ": "]
@@ -284,21 +244,9 @@ test "where every cell is quoted, a cell that's only am or pm is refused, and a 
   expect read("{when},\"{name}\",\"beans\"") == march_by(name)
 }
 
-// Whatever would end a name, or have it refused, if it weren't quoted.
-table Piece | typed: Str {
-  word      | "Ife"
-  space     | " "
-  comma     | ", "
-  tab       | "\t"
-  colon     | ": "
-  dash      | " - "
-  clock     | "18:30"
-  pm        | "pm"
-  date      | "1/3/24"
-  single    | "’"
-}
-
-fn joined(pieces: [Piece]) -> Text { pieces.map(piece => piece.typed).join("") }
+// Even in quotation marks, a name can't have a lone mark, an escape, or a date before the line's
+// own.
+type Quotable = Scrap where it is not :quote | :escape | :date
 
 // Lines that have the name in each place where one may stand.
 fn lines_with(name: Str, when: When, note: Note) -> List<Text> {
@@ -309,11 +257,11 @@ fn lines_with(name: Str, when: When, note: Note) -> List<Text> {
 }
 
 test "in either kind of quotation marks, all that's inside is the name" (
-  pieces: List<Piece>,
+  scraps: List<Quotable>,
   when: When,
   note: Note,
 ) {
-  inside = "Okafor{joined(pieces)}"
+  inside = "Okafor{joined(scraps)}"
   for quoted in ["\"{inside}\"", "“{inside}”"] {
     for line in lines_with(quoted, when, note) {
       expect read(line) == march_by(unicode.words(inside).join(" "))
@@ -322,8 +270,8 @@ test "in either kind of quotation marks, all that's inside is the name" (
 }
 
 test "a name that's accepted never ends before the curly mark that it opens with is closed" (
-  inside: List<Piece>,
-  after: List<Piece>,
+  inside: List<Quotable>,
+  after: List<Quotable>,
   when: When,
   note: Note,
 ) {
@@ -359,7 +307,7 @@ test "a line that begins with a bullet is refused, however it's indented and wha
   text: Text,
 ) {
   for rest in written.lines(rows) + ["Ben 2024-03-05", "2024-03-05", "{text} 2024-03-05"] {
-    expect read("{typed(indent)}{bullet.typed}{gap.typed}{rest}") is :refused(_)
+    expect read("{typed_blanks(indent)}{bullet.typed}{gap.typed}{rest}") is :refused(_)
   }
 }
 
