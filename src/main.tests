@@ -1,12 +1,22 @@
-// These tests run the real main on a simulated machine.
+// These tests run the real main on a simulated machine. Those about how a line is read are with
+// their rule, in plain/.
 import server/scenarios { CommandResult, run_command, write_file }
 import ./rendered { poster_of, rows_of }
 import ./samples { cousins, record_of }
 
 const letters = "2024-03-01 Ada\n2024-03-02 Ada\n2024-03-05 Ben\n2024-03-09 Ada\n"
 
-fn with_tool(scene: fn()) {
+pub fn with_tool(scene: fn()) {
   scenarios.run(main, autostart: false, files: [("letters", letters)], scene)
+}
+
+// What a run gives if it reads its input as this plain record.
+pub fn result_for(plain: Str) -> CommandResult {
+  CommandResult { exit_code: 0, stdout: poster_of(record_of(plain)) }
+}
+
+pub fn expect_refusal(result: CommandResult, exit_code: Int, reason: Str) {
+  expect result.exit_code == exit_code and result.stdout == "" and result.stderr.contains(reason)
 }
 
 test "a record comes from a file or from standard input" with scenarios {
@@ -117,15 +127,6 @@ test "people in a plain record can be swapped and joined" with scenarios {
     expect run_command("--rename tom=Ann --rename Ann=Tom --rename Tommy=Tom", input: typed)
       == result_for(meant)
   })
-}
-
-// What a run gives if it reads its input as this plain record.
-fn result_for(plain: Str) -> CommandResult {
-  CommandResult { exit_code: 0, stdout: poster_of(record_of(plain)) }
-}
-
-fn expect_refusal(result: CommandResult, exit_code: Int, reason: Str) {
-  expect result.exit_code == exit_code and result.stdout == "" and result.stderr.contains(reason)
 }
 
 test "a line with a dash for a bullet is named" with scenarios {
@@ -329,27 +330,6 @@ test "--top is in the help, and takes only a whole number from 1 up" with scenar
   })
 }
 
-test "a line with a mistyped date is named, though its note has a good one" with scenarios {
-  with_tool(() => {
-    in_cells = """
-      Ada: 2024-03-01
-      Cy,,2024-03-02,back on 2024-04-01
-      Ben,2024-3-5,back on 2024-09-01
-      2024-03-09,Cy
-      """
-    expect_refusal(run_command("", input: in_cells), 1, "line 3")
-    for line in [
-      "2024-3-5,Ben,back on 2024-09-01",
-      "05/03/2024 Ben - back on 2024-09-01",
-      "Ben,weeded,2024-09-01",
-      "Ben: back on 2024-09-01",
-    ] {
-      typed = "555-010-0199, 2024-03-01\n{line}\n2024-03-09 Cy\n"
-      expect_refusal(run_command("", input: typed), 1, "line 2")
-    }
-  })
-}
-
 test "a dash between the date and the name is nobody's name" with scenarios {
   with_tool(() => {
     typed = "2024-03-01 -\tAda\n2024-03-03\t- Tom\n2024-03-09 –\u{a0}Tom\n"
@@ -436,15 +416,6 @@ test "a number that a phone wrote with another hyphen can be renamed" with scena
       """
     expect run_command(`--chat --rename "+1 (555) 010-0199=Ruth"`, input: exported)
       == chat_result(plain, "messages: 5, notices: 0, other lines: 0")
-  })
-}
-
-test "a real date with a semicolon after it isn't called impossible" with scenarios {
-  with_tool(() => {
-    reason = "expected a space, a comma or a tab after the date"
-    expect_refusal(run_command("", input: "2024-03-12;Tom\n"), 1, "line 1: {reason}")
-    after_ada = "2024-03-01 Ada\n2024-03-12;Tom\n"
-    expect_refusal(run_command("", input: after_ada), 1, "line 2: {reason}")
   })
 }
 

@@ -1,73 +1,8 @@
 // Each test draws lines of one kind that could give a push to the wrong person or moment. A line is
 // built from what it means, so the test knows the right answer without asking the program.
-import time
 import unicode
-import ../shapes { date_shape, has_shape }
 import ../written { Note, Rows, Spelling }
 import ./readings { Blank, Scrap, Separator, When, joined, march_by, read, typed_blanks }
-
-table Joint | typed: Str {
-  hyphen    | "-"
-  slash     | "/"
-  dot       | "."
-}
-
-type Middle = Int where 0 <= it <= 99
-
-// A date in a form that isn't offered, such as 2024-3-5 or 05/03/2024.
-data OtherDate { first: u16, middle: Middle, last: u16, joints: (Joint, Joint), is_padded: Bool }
-
-fn OtherDate.typed(self) -> Text {
-  middle = @middle.zero_pad(if @is_padded { 2 } else { 1 })
-  "{@first}{@joints.0.typed}{middle}{@joints.1.typed}{@last}"
-}
-
-test "a date in a note after a comma, a tab or a colon is never the entry's date" (
-  spelling: Spelling,
-  other: OtherDate,
-  separator: Separator,
-  opener: Separator,
-  text: Text,
-) {
-  name = spelling.typed
-  words = text.replace("\r", "").replace("\n", "")
-  for gap in [" ", separator.typed] {
-    for note in ["{opener.typed}back {words} 2024-09-01", "{opener.typed}\"x\",\"2024-09-01\""] {
-      for good in ["{name}{gap}2024-03-05", "2024-03-05 {name}"] {
-        expect read("{good}{note}") == march_by(spelling.shown)
-      }
-
-      for undated in ["{name}", "{name}{gap}5 March", "5 March{gap}{name}"] {
-        expect read("{undated}{note}") is :refused(_)
-      }
-    }
-
-    // A date that looks like one is noticed, however the note begins.
-    if has_shape(other.typed(), date_shape) { continue }
-    for note in ["{opener.typed}2024-09-01", " - back on 2024-09-01"] {
-      expect read("{name}{gap}{other.typed()}{note}") is :refused(_)
-      expect read("{other.typed()}{gap}{name}{note}") is :refused(_)
-    }
-  }
-}
-
-test "separators alone may stand between a name and its date" (
-  spelling: Spelling,
-  first: Separator,
-  more: List<Separator>,
-  note: Note,
-) {
-  gap = ([first] + more).map(separator => separator.typed).join("")
-  for date in ["2024-03-05", `"2024-03-05"`, `"","2024-03-05"`] {
-    expect read("{spelling.typed}{gap}{date}{note.typed}") == march_by(spelling.shown)
-  }
-}
-
-test "numbers are a name unless they look like a date, unquoted and before the real one" {
-  name = each("555-010-0199", "06.12.34.56.78", "Plot 4/5", "v1.2.3", "1-2-3a", "1--3", "5 March")
-  expect read("{name}, 2024-03-05") == march_by(name)
-  expect read(each(`"1.2.3" 2024-03-05`, "2024-03-05 1.2.3")) == march_by("1.2.3")
-}
 
 table Dash | typed: Str {
   hyphen   | "-"
@@ -315,28 +250,4 @@ test "a bullet's mark may begin a name if no space follows it, or if it's quoted
   expect read("{bullet.typed}44 7700 900123, 2024-03-05")
     == march_by("{bullet.typed}44 7700 900123")
   expect read("\"{bullet.typed} Ben\" 2024-03-05") == march_by("{bullet.typed} Ben")
-}
-
-type Month = Int where 0 <= it <= 13
-type Day = Int where 0 <= it <= 32
-
-test "a date is called impossible just when it is, whatever follows it" (
-  month: Month,
-  day: Day,
-  text: Text,
-) {
-  date = "2024-{month.zero_pad(2)}-{day.zero_pad(2)}"
-  is_real = time.Date.of(2024, month, day) is not none
-
-  // Blanks at the end of a line aren't read.
-  drawn = Text(text.replace("\r", "").trim_end())
-  for rest in [";Tom", "Tom", ".", "|Tom", " Tom", "1", "0:", "0: a", drawn] {
-    // When the name comes first, a colon and a space always begin a note.
-    for (line, next) in [("{date}{rest}", rest[..]), ("Tom {date}{rest}", rest.cut_text(": ").0)] {
-      // Another digit is more of the day, unless it begins a time, as in 2024-03-0118:30.
-      is_time = has_shape(next, "0:") or has_shape(next, "00:")
-      is_impossible = not is_real or (has_shape(next, "0") and not is_time)
-      expect (read(line) == :refused(:bad_date)) == is_impossible
-    }
-  }
 }

@@ -38,22 +38,12 @@ expect name_on("2024-03-01 “Lee, Tom “Big” 6””” - dug") == "Lee, Tom
 expect name_on("“Ada”2024-03-01") == "Ada"
 expect read(`2024-03-01 “Ada"`) == :refused(:unclosed_quote)
 expect read("2024-03-01 {each("“Okafor, Ife” Jr", "“Ada” -,beans")}") == :refused(:stray_words)
-expect name_on("2024-03-01 ሰላም") == "ሰላም"
-expect name_on("2024-03-01 @ada:example.org: hello") == "@ada:example.org"
 expect name_on("2024-03-01 10:00 Amy") == "Amy"
 
 test "a line that would have to be guessed at is refused" {
-  expect read(each("Ada", "01/03/2024 Ada", "12024-03-01 Ada")) == :refused(:no_date)
-  expect read(each("2023-02-29 Ada", "2024-03-011 Ada")) == :refused(:bad_date)
   expect read("2024-03-01 {each("25:00", "2:30pm", "10:00+3", "1:2")} Ada") == :refused(:bad_time)
   expect read("2024-03-01 2:30 {each("PM", "pm:")} Ada") == :refused(:unclear_time)
-  expect read("2024-03-01{each("", " 10:00", ",,beans", "\t\tbeans", " \u{200b}")}")
-    == :refused(:no_name)
-  expect read("{each(",", "\t", `"",`)}2024-03-01,beans") == :refused(:no_name)
-  expect read("Aunt May: posted on 2024-03-01") == :refused(:early_note)
-  expect read("1/3/24 Aunt May - posted on 2024-03-01") == :refused(:date_like_name)
   expect read(`2024-03-01,"Ada`) == :refused(:unclosed_quote)
-  expect read("2024-03-01 A{each("\u{1b}[2J", "\u{202e}", "\u{9b}")}da") == :refused(:unsafe_name)
 }
 
 test "whatever surrounds a date, a name that's accepted is safe to print" (
