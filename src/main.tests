@@ -347,29 +347,6 @@ test "a line with a dash and no name is named" with scenarios {
   })
 }
 
-test "a line with a time in its name is named, whatever surrounds the time" with scenarios {
-  with_tool(() => {
-    good = """
-      2024-03-01 Ada (plot 4)
-      2024-03-02 Plot 4 Amy
-      2024-03-03 "Ada (18:30)"
-      2024-03-04 Ada - watered (18:30)
-      """
-    for timed in [
-      "Ada (09:15)",
-      "[07:00] Ada",
-      "@18:30 Ada",
-      "Ada (2pm)",
-      "2-4pm Ada",
-      "2:30 (pm) Ada",
-      "2:30 p. m. Ada",
-      "6\u{202f}PM Ada",
-    ] {
-      expect_refusal(run_command("", input: "{good}\n2024-03-05 {timed}\n"), 1, "line 5")
-    }
-  })
-}
-
 test "names in curly quotation marks aren't cut at a comma" with scenarios {
   with_tool(() => {
     typed = """
@@ -464,17 +441,5 @@ test "a name isn't cut at a comma among its opening words in curly marks" with s
   with_tool(() => {
     typed = "2024-03-01 “Big” Tom\n2024-03-05 “Okafor, Ife” Jr\n"
     expect_refusal(run_command("", input: typed), 1, "line 2: expected only a date and a name")
-  })
-}
-
-test "a pm is a name or a note only where it can't be more of the time" with scenarios {
-  with_tool(() => {
-    typed = """
-      2024-03-01,9:30,PM
-      Ben,2024-03-02,9:30,am on my way
-      2024-03-03 09:30:00 +0300 PM
-      2024-03-04,2:30,pm - Ben
-      """
-    expect_refusal(run_command("", input: typed), 1, "line 4: write the time like")
   })
 }

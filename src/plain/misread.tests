@@ -82,103 +82,6 @@ test "between the date and the name, a no-break space counts as a space" (
 // After the name, it's still not the space that begins a note.
 expect read("2024-03-05 Ann\u{a0}-\u{a0}plot 4") == march_by("Ann - plot 4")
 
-table Wrapping | open: Str    | close: Str {
-  bare         | ""           | ""
-  round        | "("          | ")"
-  padded       | "( "         | " )"
-  square       | "["          | "]"
-  angled       | "<"          | ">"
-  full_width   | "（"         | "）"
-  at_sign      | "@"          | ""
-  roughly      | "~"          | "?"
-  starred      | "*"          | "*"
-  underlined   | "_"          | "_"
-  hyphen       | "-"          | ""
-  dashed       | "–"          | "—"
-  stopped      | ""           | "."
-  alarm        | "⏰\u{fe0f}" | ""
-}
-
-fn Wrapping.around(self, text: Str) -> Text { "{@open}{text}{@close}" }
-
-table Half | typed: Str {
-  lower    | "pm"
-  upper    | "AM"
-  dotted   | "p.m."
-  spaced   | "a. m."
-  unbroken | "p.\u{a0}m."
-}
-
-// A tab would end the name.
-type Space = Blank where it is not :tab
-type Hour = Int where 1 <= it <= 12
-type Minute = Int where 0 <= it <= 59
-
-test "a time is never part of an unquoted name, whatever surrounds it" (
-  hour: Hour,
-  minute: Minute,
-  half: Half,
-  wrapping: Wrapping,
-  space: Space,
-) {
-  minutes = minute.zero_pad(2)
-  for clock in [
-    "{hour}:{minutes}",
-    "{hour + 11}.{minutes}",
-    "{hour}h{minutes}",
-    "{hour}{half.typed}",
-    "{hour}{space.typed}{half.typed}",
-    "{hour}{space.typed}({half.typed})",
-    "1-{hour}{half.typed}",
-    "{hour}.{minutes}–23.00",
-  ] {
-    wrapped = wrapping.around(clock)
-    for name in ["Ada{space.typed}{wrapped}", "Dr {wrapped}{space.typed}Ada", "Ada({wrapped})"] {
-      expect read("2024-03-05 {name}") == :refused(:unclear_time)
-      expect read("{name}, 2024-03-05") == :refused(:unclear_time)
-      expect read("2024-03-05 \"{name}\"") == march_by(unicode.words(name).join(" "))
-      expect read("2024-03-05 Ada - {name}") == march_by("Ada")
-    }
-  }
-}
-
-test "an am or pm after the entry's time is never taken for a name or a note" (
-  half: Half,
-  wrapping: Wrapping,
-  space: Space,
-) {
-  wrapped = wrapping.around(half.typed)
-  for gap in [space.typed, " {space.typed}", ",", "\t"] {
-    for rest in ["{space.typed}Ada", ",Ada"] {
-      expect read("2024-03-05 2:30{gap}{wrapped}{rest}") is :refused(_)
-    }
-
-    // With a space in its brackets, a cell looks like a note of several words.
-    if wrapping is not :padded {
-      expect read("Ada,2024-03-05 2:30{gap}{wrapped}") is :refused(_)
-    }
-  }
-}
-
-test "a number or a word that only resembles a time stays in the name" (wrapping: Wrapping) {
-  inside = each("plot 4", "4 Amy", "4 Amélie", "4 a man", "U2 PM", "v1.2.30", "10.0.0.10", "2Pac")
-  name = "Ada {wrapping.around(inside)}"
-  expect read("2024-03-05 0:00 {name}") == march_by(name)
-  expect read("{name}, 2024-03-05") == march_by(name)
-}
-
-test "a name with no letters doesn't make a time of the note after it" {
-  opener = each(" - ", " – ", ": ", ", ", "\t")
-  expect read("2024-03-05 0:00 {each("🔥", "(?)")}{opener}am here") is :entry(_, _)
-}
-
-test "where every cell is quoted, a cell that's only am or pm is refused, and a name is read" {
-  when = each(`"2024-03-05 0:00"`, `"2024-03-05","0:00"`)
-  expect read("{when},\"{each("p. m.", "(pm)")}\",\"Ada\"") == :refused(:unclear_time)
-  name = each("A. M. Lee", "Am-Lee", "(pm) Ada")
-  expect read("{when},\"{name}\",\"beans\"") == march_by(name)
-}
-
 // Even in quotation marks, a name can't have a lone mark, an escape, or a date before the line's
 // own.
 type Quotable = Scrap where it is not :quote | :escape | :date

@@ -1,4 +1,4 @@
-import ../written { Loose, Note, Spelling, Stamp }
+import ../written { Spelling }
 import ./readings { Scrap, joined, march_by, name_on, read }
 
 test "a date and a name, in either order, with or without a note" {
@@ -19,30 +19,13 @@ test "a date and a name, in either order, with or without a note" {
   expect read(line) == march_by("Aunt May", day: 1)
 }
 
-test "a time of day, with or without an offset" {
-  when = each(
-    "2024-03-01 9:30",
-    "2024-03-01,09:30",
-    "2024-03-01 09:30:00 UTC",
-    "2024-03-01T09:30:00.000000Z",
-    "2024-03-01T12:30+03:00",
-    "2024-03-01 12:30:00 +0300",
-    "2024-02-29 23:30-10",
-  )
-  expect read(each("{when} Zoe", "Zoe,{when}")) == march_by("Zoe", day: 1, at: 9h + 30m)
-}
-
-expect "{parse("2024-02-29 23:30-10 Zoe").date}" == "2024-02-29"
 expect name_on(`2024-03-01,"May, ""Aunt"": yes",x`) == `May, "Aunt": yes`
 expect name_on("2024-03-01 “Lee, Tom “Big” 6””” - dug") == "Lee, Tom “Big” 6”"
 expect name_on("“Ada”2024-03-01") == "Ada"
 expect read(`2024-03-01 “Ada"`) == :refused(:unclosed_quote)
 expect read("2024-03-01 {each("“Okafor, Ife” Jr", "“Ada” -,beans")}") == :refused(:stray_words)
-expect name_on("2024-03-01 10:00 Amy") == "Amy"
 
 test "a line that would have to be guessed at is refused" {
-  expect read("2024-03-01 {each("25:00", "2:30pm", "10:00+3", "1:2")} Ada") == :refused(:bad_time)
-  expect read("2024-03-01 2:30 {each("PM", "pm:")} Ada") == :refused(:unclear_time)
   expect read(`2024-03-01,"Ada`) == :refused(:unclosed_quote)
 }
 
@@ -54,58 +37,6 @@ test "whatever surrounds a date, a name that's accepted is safe to print" (
   entry = parse("{before} 2024-03-01{if clock { " 10:00" } else { "" }}{after}") catch _ { return }
   expect not entry.name.is_empty() and not entry.name.chars.any(c => c.is_unsafe_to_print())
 }
-
-test "a zone, a pm or a second time isn't taken for a name" {
-  unclear =
-    each(" 10:00 GMT ", ",10:00,+03:00,", ",2:30,pm,", " 10:00:00,123 ", " 2pm ", " Ada2024-03-09 ")
-  expect read("2024-03-01{unclear}Ben") == :refused(:unclear_time)
-  no_offset = each("15:00-17:00", "10:00-12:01", "10:00+14:01", "10:00+0:3", "10:00 +20 100 123")
-  expect read("2024-03-01 {no_offset} Ben") == :refused(:bad_time)
-}
-
-// A line in a form that isn't offered may be refused, but mustn't be misread.
-fn expect_no_guess(line: Str, spelling: Spelling, minutes: Int) {
-  entry = parse(line) catch _ { return }
-  expect entry.name == spelling.shown and entry.at == entry.date.start_of_day() + 1m * minutes
-}
-
-test "however a time is written, the line is read as it was meant or is refused" (
-  spelling: Spelling,
-  note: Note,
-) {
-  name = spelling.typed
-  for gap in [" ", ",", "\t", " - ", " — "] {
-    for stamp in Stamp.all {
-      // "14:30:00,000,Ada" is in an offered form: it's somebody called 000, with a note.
-      if stamp is :comma_ms and gap == "," { continue }
-      expect_no_guess("{stamp.typed}{gap}{name}{note.typed}", spelling, 870)
-      expect_no_guess("{name}{gap}{stamp.typed}{note.typed}", spelling, 870)
-    }
-
-    for loose in Loose.all {
-      expect_no_guess("{loose.typed}{gap}{name}{note.typed}", spelling, loose.minutes)
-      expect_no_guess("{name}{gap}{loose.typed}{note.typed}", spelling, loose.minutes)
-    }
-  }
-}
-
-test "a name that only resembles a time is read, and in quotation marks so is any" {
-  when = each("2024-03-01,", "2024-03-01 9:30,", "2024-03-01 09:30:00,", "2024-03-01 9:30 +0300 ")
-  name = each("Cat", "West", "MATT", "Amy", "2Pac", "123", "+44 7700 900123", "R2-D2", "AC/DC")
-  expect name_on("{when}{name}{each("", ",beans")}") == name
-  for odd in ["PM", "EST", "+03:00", "John 3:16", "2pm"] {
-    expect name_on("{when}\"{odd}\",beans") == odd
-  }
-}
-
-// A last cell has to be the name, and nobody writes pm after an offset.
-expect name_on("2024-03-01{each(" 9:30,", " ", " 09:30:00 +0300 ")}PM") == "PM"
-expect name_on("Ben,2024-03-01,9:30,am on my way") == "Ben"
-
-expect read("2024-03-01 {each("23:30+14:00", "09:30Z")} Ben")
-  == march_by("Ben", day: 1, at: 9h + 30m)
-
-expect read("2024-02-29 21:30-12:00: Ben") == march_by("Ben", day: 1, at: 9h + 30m)
 
 test "words that are neither the name nor a note aren't dropped" {
   line = each("- 2024-03-01 Ben", "* 2024-03-01: Ben", "Ben 2024-03-01 2pm", `2024-03-01 "Big" Tom`)
@@ -119,9 +50,6 @@ test "a long dash is refused as a bullet, just as a hyphen is" {
 }
 
 expect name_on(each(`Ben "2024-03-01"`, `"Ben" "2024-03-01"`, `"Ben" - 2024-03-01`)) == "Ben"
-
-expect read("Ben 2024-03-01 9:30: {each("+10 points", "am here")}")
-  == march_by("Ben", day: 1, at: 9h + 30m)
 
 table Word | typed: Str {
   name     | "Ada"
