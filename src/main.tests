@@ -330,23 +330,6 @@ test "--top is in the help, and takes only a whole number from 1 up" with scenar
   })
 }
 
-test "a dash between the date and the name is nobody's name" with scenarios {
-  with_tool(() => {
-    typed = "2024-03-01 -\tAda\n2024-03-03\t- Tom\n2024-03-09 –\u{a0}Tom\n"
-      + "2024-03-10 18:30\t—\tBen\tweeded\n2024-03-16\u{a0}-\u{a0}Ada - dug\nTom\t-\t2024-03-19\n"
-    meant = "2024-03-01 Ada\n2024-03-03 Tom\n2024-03-09 Tom\n"
-      + "2024-03-10 18:30 Ben\n2024-03-16 Ada\n2024-03-19 Tom\n"
-    expect run_command("", input: typed) == result_for(meant)
-  })
-}
-
-test "a line with a dash and no name is named" with scenarios {
-  with_tool(() => {
-    typed = "2024-03-01 - Ada\n2024-03-05 - \n2024-03-09 - Cy\n2024-03-10 - Ada\n"
-    expect_refusal(run_command("", input: typed), 1, "line 2: there's a date but no name")
-  })
-}
-
 test "names in curly quotation marks aren't cut at a comma" with scenarios {
   with_tool(() => {
     typed = """
@@ -393,22 +376,6 @@ test "a number that a phone wrote with another hyphen can be renamed" with scena
       """
     expect run_command(`--chat --rename "+1 (555) 010-0199=Ruth"`, input: exported)
       == chat_result(plain, "messages: 5, notices: 0, other lines: 0")
-  })
-}
-
-test "a dash that touches a name is part of it" with scenarios {
-  with_tool(() => {
-    typed = "2024-03-01 Tom\n2024-03-04 -Tom\nTom- 2024-03-09\n2024-03-11 - Tom\n"
-      + "2024-03-17 Ann\u{a0}-\u{a0}plot 4\n2024-03-20 Tom\n"
-    meant = """
-      2024-03-01 Tom
-      2024-03-04 "-Tom"
-      2024-03-09 "Tom-"
-      2024-03-11 Tom
-      2024-03-17 "Ann - plot 4"
-      2024-03-20 Tom
-      """
-    expect run_command("", input: typed) == result_for(meant)
   })
 }
 

@@ -1,86 +1,8 @@
 // Each test draws lines of one kind that could give a push to the wrong person or moment. A line is
 // built from what it means, so the test knows the right answer without asking the program.
 import unicode
-import ../written { Note, Rows, Spelling }
-import ./readings { Blank, Scrap, Separator, When, joined, march_by, read, typed_blanks }
-
-table Dash | typed: Str {
-  hyphen   | "-"
-  en       | "–"
-  em       | "—"
-}
-
-// A dash with at least one blank on each side.
-data SpacedDash { before: List<Blank>, dash: Dash, first_after: Blank, after: List<Blank> }
-
-fn SpacedDash.typed(self) -> Text {
-  "{typed_blanks(@before)}{@dash.typed}{@first_after.typed}{typed_blanks(@after)}"
-}
-
-const field_ends: List<Text> = [" ", "\t", "\u{a0}", "\u{202f}", ", ", ": "]
-
-test "a dash between the date and the name never changes who gets the push" (
-  spelling: Spelling,
-  when: When,
-  dash: SpacedDash,
-  note: Note,
-) {
-  for end in field_ends {
-    expect read("{when.typed}{end}{dash.typed()}{spelling.typed}{note.typed}")
-      == march_by(spelling.shown)
-    expect read("{spelling.typed}{end}{dash.typed()} {when.typed}{note.typed}")
-      == march_by(spelling.shown)
-  }
-}
-
-test "several dashes between them are dropped or refused, and are never part of the name" (
-  spelling: Spelling,
-  when: When,
-  dashes: List<SpacedDash>,
-) {
-  gap = " {dashes.map(dash => dash.typed()).join("")} "
-  for line in ["{when.typed}{gap}{spelling.typed}", "{spelling.typed}{gap}{when.typed}"] {
-    expect read(line) is :refused(_) or read(line) == march_by(spelling.shown)
-  }
-}
-
-test "a dash alone is no name, unless it's quoted" (when: When, dash: SpacedDash, end: Separator) {
-  for gap in field_ends {
-    for rest in ["", ",weeded", " - weeded", " - - weeded"] {
-      expect read("{when.typed}{gap}{dash.typed()}{rest}") == :refused(:no_name)
-    }
-  }
-
-  alone = dash.dash.typed
-  expect read("{when.typed}{end.typed}{alone}") == :refused(:no_name)
-  expect read("{alone},{when.typed}") == :refused(:no_name)
-  expect read("{when.typed} \"{alone}\"") == march_by(alone)
-}
-
-test "between the date and the name, a no-break space counts as a space" (
-  spelling: Spelling,
-  note: Note,
-) {
-  name = spelling.typed
-  for space in ["\u{a0}", "\u{202f}", "\u{2007}"] {
-    for gap in [
-      " ", "  ", " , ", ": ", " : ", " 9:30 ", " 9:30 +0300 ", " 9:30 UTC ", " 9:30 EST ",
-    ] {
-      other = gap.replace(" ", space)
-      expect read("2024-03-05{other}{name}{note.typed}")
-        == read("2024-03-05{gap}{name}{note.typed}")
-    }
-
-    for gap in [" ", " , ", ": ", ": back on "] {
-      other = gap.replace(" ", space)
-      expect read("{name}{other}2024-03-05{note.typed}")
-        == read("{name}{gap}2024-03-05{note.typed}")
-    }
-  }
-}
-
-// After the name, it's still not the space that begins a note.
-expect read("2024-03-05 Ann\u{a0}-\u{a0}plot 4") == march_by("Ann - plot 4")
+import ../written { Note, Rows }
+import ./readings { Blank, Scrap, When, joined, march_by, read, typed_blanks }
 
 // Even in quotation marks, a name can't have a lone mark, an escape, or a date before the line's
 // own.

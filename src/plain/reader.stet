@@ -39,7 +39,7 @@ spec fn is_skipped(bytes: [u8]) -> Bool {
 }
 
 // The date may come before the name or after it. A note may follow both, and is ignored.
-fn parse(line: Str) -> Entry {
+internal fn parse(line: Str) -> Entry {
   (before, date, after) = cut_at_date(line)
   form = Form.of_start(before)
 
