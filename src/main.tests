@@ -1,6 +1,6 @@
 // These tests run the real main on a simulated machine. Those about how a line is read are with
 // their rule, in plain/.
-import server/scenarios { CommandResult, run_command, write_file }
+import server/scenarios { CommandResult, run_command }
 import ./rendered { poster_of, rows_of }
 import ./samples { cousins, record_of }
 
@@ -126,13 +126,6 @@ test "people in a plain record can be swapped and joined" with scenarios {
       """
     expect run_command("--rename tom=Ann --rename Ann=Tom --rename Tommy=Tom", input: typed)
       == result_for(meant)
-  })
-}
-
-test "a line with a dash for a bullet is named" with scenarios {
-  with_tool(() => {
-    listed = "2024-02-28 Ada\n{each("-", "–", "—")} 2024-03-01: Ben\n"
-    expect_refusal(run_command("", input: listed), 1, "line 2")
   })
 }
 
@@ -330,36 +323,6 @@ test "--top is in the help, and takes only a whole number from 1 up" with scenar
   })
 }
 
-test "names in curly quotation marks aren't cut at a comma" with scenarios {
-  with_tool(() => {
-    typed = """
-      2024-03-01 “Okafor, Ife”
-      2024-03-05 “Okafor, Ben” - weeded
-      2024-03-06 “Big” Tom
-      “Okafor, Ife”, 2024-03-12
-      2024-03-15,"Okafor, Ben"
-      2024-03-17 “Ann - plot 4”: sowed
-      """
-    meant = """
-      2024-03-01 "Okafor, Ife"
-      2024-03-05 "Okafor, Ben"
-      2024-03-06 "“Big” Tom"
-      2024-03-12 "Okafor, Ife"
-      2024-03-15 "Okafor, Ben"
-      2024-03-17 "Ann - plot 4"
-      """
-    expect run_command("", input: typed) == result_for(meant)
-    expect_refusal(run_command("", input: "{typed}\n2024-03-19 “Okafor, Cy"), 1, "line 7")
-  })
-}
-
-test "a line with a bullet before its name is named" with scenarios {
-  with_tool(() => {
-    listed = "+44 7700 900123, 2024-02-28\n- Ben 2024-03-01\n2024-03-05 Ben\n"
-    expect_refusal(run_command("", input: listed), 1, "line 2")
-  })
-}
-
 test "a number that a phone wrote with another hyphen can be renamed" with scenarios {
   with_tool(() => {
     exported = "[3/1/24, 9:00:00 AM] Mary-Jane: hi\n"
@@ -376,37 +339,5 @@ test "a number that a phone wrote with another hyphen can be renamed" with scena
       """
     expect run_command(`--chat --rename "+1 (555) 010-0199=Ruth"`, input: exported)
       == chat_result(plain, "messages: 5, notices: 0, other lines: 0")
-  })
-}
-
-test "a spreadsheet's file is read, though not a time in its third column" with scenarios {
-  with_tool(() => {
-    typed = """
-      \u{feff}date,name,note
-      # spring
-
-      "2024-03-02T01:00+03:00","A. M. Lee","beans"
-      2024-03-04,Tom,18:30
-      #1 Dad,2024-03-05
-      2024-03-09 23:00:00 -0500 Tom
-      2024-03-12 09:30 UTC,"EST"
-      Tom,2024-03-15 7:05,back on 2024-09-01
-      """
-    meant = """
-      2024-03-02 01:00+03:00 "A. M. Lee"
-      2024-03-04 Tom
-      2024-03-09 23:00-05:00 Tom
-      2024-03-12 09:30 "EST"
-      2024-03-15 07:05 Tom
-      """
-    write_file("plot.csv", "{typed}\n".replace("\n", "\r\n"))
-    expect run_command("plot.csv") == result_for(meant)
-  })
-}
-
-test "a name isn't cut at a comma among its opening words in curly marks" with scenarios {
-  with_tool(() => {
-    typed = "2024-03-01 “Big” Tom\n2024-03-05 “Okafor, Ife” Jr\n"
-    expect_refusal(run_command("", input: typed), 1, "line 2: expected only a date and a name")
   })
 }

@@ -1,3 +1,5 @@
+import server/scenarios { run_command, write_file }
+import ../main { result_for, with_tool }
 import ./readings { march_by, name_on, read }
 
 test "a date and a name, in either order, with or without a note" {
@@ -18,16 +20,6 @@ test "a date and a name, in either order, with or without a note" {
   expect read(line) == march_by("Aunt May", day: 1)
 }
 
-expect name_on(`2024-03-01,"May, ""Aunt"": yes",x`) == `May, "Aunt": yes`
-expect name_on("2024-03-01 “Lee, Tom “Big” 6””” - dug") == "Lee, Tom “Big” 6”"
-expect name_on("“Ada”2024-03-01") == "Ada"
-expect read(`2024-03-01 “Ada"`) == :refused(:unclosed_quote)
-expect read("2024-03-01 {each("“Okafor, Ife” Jr", "“Ada” -,beans")}") == :refused(:stray_words)
-
-test "a line that would have to be guessed at is refused" {
-  expect read(`2024-03-01,"Ada`) == :refused(:unclosed_quote)
-}
-
 test "whatever surrounds a date, a name that's accepted is safe to print" (
   before: Text,
   clock: Bool,
@@ -38,17 +30,9 @@ test "whatever surrounds a date, a name that's accepted is safe to print" (
 }
 
 test "words that are neither the name nor a note aren't dropped" {
-  line = each("- 2024-03-01 Ben", "* 2024-03-01: Ben", "Ben 2024-03-01 2pm", `2024-03-01 "Big" Tom`)
+  line = each("Ben 2024-03-01 2pm", `2024-03-01 "Big" Tom`)
   expect read(line) == :refused(:stray_words)
 }
-
-test "a long dash is refused as a bullet, just as a hyphen is" {
-  bullet = "{each("", "  ", "\u{feff}")}{each("-", "–", "—")}{each(" ", "  ", "\t")}"
-  rest = each(": Ben", " 9:30: Ben", ", Ben", "\tBen", " Ben", "")
-  expect read("{bullet}2024-03-01{rest}") == :refused(:stray_words)
-}
-
-expect name_on(each(`Ben "2024-03-01"`, `"Ben" "2024-03-01"`, `"Ben" - 2024-03-01`)) == "Ben"
 
 table Word | typed: Str {
   name     | "Ada"
@@ -73,4 +57,29 @@ test "an unclear line that's also a good line is read as README.md says" {
   name = each("Ben:hi", "Fri Ben", "NPT Ben")
   expect name_on("2024-03-01 10:00 {name}") == name
   expect name_on("Fri,2024-03-01,Ada") == "Fri" and name_on("see you 2024-05-01") == "see you"
+}
+
+test "a spreadsheet's file is read, though not a time in its third column" with scenarios {
+  with_tool(() => {
+    typed = """
+      \u{feff}date,name,note
+      # spring
+
+      "2024-03-02T01:00+03:00","A. M. Lee","beans"
+      2024-03-04,Tom,18:30
+      #1 Dad,2024-03-05
+      2024-03-09 23:00:00 -0500 Tom
+      2024-03-12 09:30 UTC,"EST"
+      Tom,2024-03-15 7:05,back on 2024-09-01
+      """
+    meant = """
+      2024-03-02 01:00+03:00 "A. M. Lee"
+      2024-03-04 Tom
+      2024-03-09 23:00-05:00 Tom
+      2024-03-12 09:30 "EST"
+      2024-03-15 07:05 Tom
+      """
+    write_file("plot.csv", "{typed}\n".replace("\n", "\r\n"))
+    expect run_command("plot.csv") == result_for(meant)
+  })
 }

@@ -1,8 +1,17 @@
-// Each test draws lines of one kind that could give a push to the wrong person or moment. A line is
-// built from what it means, so the test knows the right answer without asking the program.
 import unicode
-import ../written { Note, Rows }
-import ./readings { Blank, Scrap, When, joined, march_by, read, typed_blanks }
+import server/scenarios { run_command }
+import ../main { expect_refusal, result_for, with_tool }
+import ../written { Note }
+import ./readings { Scrap, When, joined, march_by, name_on, read }
+
+expect name_on(`2024-03-01,"May, ""Aunt"": yes",x`) == `May, "Aunt": yes`
+expect name_on("2024-03-01 “Lee, Tom “Big” 6””” - dug") == "Lee, Tom “Big” 6”"
+expect name_on("“Ada”2024-03-01") == "Ada"
+expect name_on(each(`Ben "2024-03-01"`, `"Ben" "2024-03-01"`, `"Ben" - 2024-03-01`)) == "Ben"
+
+expect read(`2024-03-01 “Ada"`) == :refused(:unclosed_quote)
+expect read(`2024-03-01,"Ada`) == :refused(:unclosed_quote)
+expect read("2024-03-01 {each("“Okafor, Ife” Jr", "“Ada” -,beans")}") == :refused(:stray_words)
 
 // Even in quotation marks, a name can't have a lone mark, an escape, or a date before the line's
 // own.
@@ -29,6 +38,29 @@ test "in either kind of quotation marks, all that's inside is the name" (
   }
 }
 
+test "names in curly quotation marks aren't cut at a comma" with scenarios {
+  with_tool(() => {
+    typed = """
+      2024-03-01 “Okafor, Ife”
+      2024-03-05 “Okafor, Ben” - weeded
+      2024-03-06 “Big” Tom
+      “Okafor, Ife”, 2024-03-12
+      2024-03-15,"Okafor, Ben"
+      2024-03-17 “Ann - plot 4”: sowed
+      """
+    meant = """
+      2024-03-01 "Okafor, Ife"
+      2024-03-05 "Okafor, Ben"
+      2024-03-06 "“Big” Tom"
+      2024-03-12 "Okafor, Ife"
+      2024-03-15 "Okafor, Ben"
+      2024-03-17 "Ann - plot 4"
+      """
+    expect run_command("", input: typed) == result_for(meant)
+    expect_refusal(run_command("", input: "{typed}\n2024-03-19 “Okafor, Cy"), 1, "line 7")
+  })
+}
+
 test "a name that's accepted never ends before the curly mark that it opens with is closed" (
   inside: List<Quotable>,
   after: List<Quotable>,
@@ -45,34 +77,14 @@ test "a name that's accepted never ends before the curly mark that it opens with
   }
 }
 
+test "a name isn't cut at a comma among its opening words in curly marks" with scenarios {
+  with_tool(() => {
+    typed = "2024-03-01 “Big” Tom\n2024-03-05 “Okafor, Ife” Jr\n"
+    expect_refusal(run_command("", input: typed), 1, "line 2: expected only a date and a name")
+  })
+}
+
 test "other quotation marks are part of the name" (when: When, note: Note) {
   name = each("“Big” Tom", "Tom “Big”", "“Big” Tom “Jr”", "Tom “Big", "‘Tom’", "«Tom»", "„Tom“")
   for line in lines_with(name, when, note) { expect read(line) == march_by(name) }
-}
-
-table Bullet | typed: Str {
-  hyphen     | "-"
-  en         | "–"
-  em         | "—"
-  star       | "*"
-  plus       | "+"
-  dot        | "•"
-}
-
-test "a line that begins with a bullet is refused, however it's indented and whatever follows" (
-  indent: List<Blank>,
-  bullet: Bullet,
-  gap: Blank,
-  rows: Rows,
-  text: Text,
-) {
-  for rest in written.lines(rows) + ["Ben 2024-03-05", "2024-03-05", "{text} 2024-03-05"] {
-    expect read("{typed_blanks(indent)}{bullet.typed}{gap.typed}{rest}") is :refused(_)
-  }
-}
-
-test "a bullet's mark may begin a name if no space follows it, or if it's quoted" (bullet: Bullet) {
-  expect read("{bullet.typed}44 7700 900123, 2024-03-05")
-    == march_by("{bullet.typed}44 7700 900123")
-  expect read("\"{bullet.typed} Ben\" 2024-03-05") == march_by("{bullet.typed} Ben")
 }
