@@ -88,3 +88,10 @@ test "other quotation marks are part of the name" (when: When, note: Note) {
   name = each("“Big” Tom", "Tom “Big”", "“Big” Tom “Jr”", "Tom “Big", "‘Tom’", "«Tom»", "„Tom“")
   for line in lines_with(name, when, note) { expect read(line) == march_by(name) }
 }
+
+test "after a thin space marks quote nothing, but a name still isn't cut among curly ones" {
+  name = each(`"Ada"`, "“Big” Tom")
+  expect name_on("2024-03-05 \u{2009}{name}") == name
+  cut_short = each("“Ada”", "“Okafor, Ife”", "“Okafor")
+  expect read("2024-03-05 \u{2009}{cut_short}") == :refused(:stray_words)
+}

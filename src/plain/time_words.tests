@@ -128,6 +128,10 @@ test "where every cell is quoted, a cell that's only am or pm is refused, and a 
   expect read("{when},\"{name}\",\"beans\"") == march_by(name)
 }
 
+test "where every cell is quoted, one that begins with a bare pm is refused" {
+  expect read("\"2024-03-05 0:00\",\"{each("pm", "P.M.")} Lee\"") == :refused(:unclear_time)
+}
+
 test "a name with no letters doesn't make a time of the note after it" {
   opener = each(" - ", " – ", ": ", ", ", "\t")
   expect read("2024-03-05 0:00 {each("🔥", "(?)")}{opener}am here") is :entry(_, _)
