@@ -1,7 +1,7 @@
 // Reads a group chat, as a phone exports it, into a record.
 part proofs/chat
 
-import ./chat_line { Line }
+import ./chat_line { ChatLine }
 import ./entries { Entry }
 import ./people { Ignored, Renames }
 import ./problems { BadLine, Problem }
@@ -15,8 +15,8 @@ pub data Settings {
   renames: Renames = Renames(),
 }
 
-pub data Tally { messages: Int, notices: Int, other_lines: Int }
-pub data Chat { record: Record, tally: Tally }
+pub data LineCounts { messages: Int, notices: Int, other_lines: Int }
+pub data Chat { record: Record, counts: LineCounts }
 
 pub table Refusal | message: LogLine {
   unsettled_order | "the day or the month could come first; give --dates dmy or --dates mdy"
@@ -29,10 +29,10 @@ pub fn parse(input: [u8], settings: Settings = Settings {}) -> Chat {
 
   // Every line is counted once, and each message is one push.
   claim if succeeds {
-    result.tally.messages + result.tally.notices + result.tally.other_lines == typed.size
-      and result.tally.messages == counted.count(line => line is :message(_, _))
-      and result.tally.notices == counted.count(line => line is :notice(_))
-      and result.tally.messages == result.record.pushes.size
+    result.counts.messages + result.counts.notices + result.counts.other_lines == typed.size
+      and result.counts.messages == counted.count(line => line is :message(_, _))
+      and result.counts.notices == counted.count(line => line is :notice(_))
+      and result.counts.messages == result.record.pushes.size
   }
 
   // The order is never guessed: one works, and any that works gives this record.
@@ -60,7 +60,7 @@ pub fn parse(input: [u8], settings: Settings = Settings {}) -> Chat {
 
   settings.ignored.check_matched(written.filter_map(line => line.sender()))
   crew = Record.of(settings.renames.apply(found)) else panic("there's a message")
-  Chat { record: crew, tally: tally_of(lines) }
+  Chat { record: crew, counts: count_lines(lines) }
 }
 
 // The line break that ends the input doesn't begin another line.
@@ -69,7 +69,7 @@ fn split_lines(input: [u8]) -> List<[u8]> {
 }
 
 // Returns the lines, and the orders in which every stamp's date exists. There's at least one.
-fn read_lines(typed: [[u8]], given: Order?) -> (List<Line>, List<Order>) {
+fn read_lines(typed: [[u8]], given: Order?) -> (List<ChatLine>, List<Order>) {
   claim succeeds == are_good(typed, given)
   claim if succeeds { result.0 == lines_in(typed) }
   claim if succeeds {
@@ -84,7 +84,7 @@ fn read_lines(typed: [[u8]], given: Order?) -> (List<Line>, List<Order>) {
 
   claim if fails BadLine { number, .. } { is_first_bad_line(number, typed, given) }
 
-  var lines = List<Line>(), has_begun = false
+  var lines = List<ChatLine>(), has_begun = false
   var orders: List<Order> = if given is some(order) { [order] } else { [:dmy, :mdy] }
   for at, bytes in typed {
     invariant lines == lines_in(typed[..at]) and are_good(typed[..at], given)
@@ -114,12 +114,12 @@ fn date_problem(stamp: stamps.Stamp) -> Problem {
   if stamp.dmy is none and stamp.mdy is none { :bad_date } else { :other_order }
 }
 
-fn after_ignoring(line: Line, ignored: Ignored) -> Line {
+fn after_ignoring(line: ChatLine, ignored: Ignored) -> ChatLine {
   if line is :message(stamp, sender) and ignored.has(sender) { :notice(stamp) } else { line }
 }
 
 // If two orders are left, either will do so long as they give every message the same date.
-fn settled_order(lines: [Line], orders: [Order]) -> Order {
+fn settled_order(lines: [ChatLine], orders: [Order]) -> Order {
   claim if succeeds {
     every order in orders { messages_in(lines, order) == messages_in(lines, result) }
   }
@@ -131,7 +131,7 @@ fn settled_order(lines: [Line], orders: [Order]) -> Order {
   orders[0]
 }
 
-fn entries_in(lines: [Line], order: Order) -> List<Entry> {
+fn entries_in(lines: [ChatLine], order: Order) -> List<Entry> {
   claim result == messages_in(lines, order)
   claim result.size == lines.count(line => line is :message(_, _))
   claim every entry in result {
@@ -148,8 +148,8 @@ fn entries_in(lines: [Line], order: Order) -> List<Entry> {
   found
 }
 
-fn tally_of(lines: [Line]) -> Tally {
-  Tally {
+fn count_lines(lines: [ChatLine]) -> LineCounts {
+  LineCounts {
     messages: lines.count(line => line is :message(_, _)),
     notices: lines.count(line => line is :notice(_)),
     other_lines: lines.count(line => line is :blank | :continuation),

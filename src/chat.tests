@@ -52,7 +52,8 @@ expect parse(each("", "\n \n", "1/2/24 9:00 - Tom left\nTom: hi")) fails Refusal
 
 test "the last line break doesn't begin another line" {
   (end, other_lines) = each(("", 0), ("\n", 0), ("\r\n", 0), ("\n\n", 1), ("\nmore", 1))
-  expect parse("1/1/24 9:00 - Tom: hi{end}").tally == Tally { messages: 1, notices: 0, other_lines }
+  expect parse("1/1/24 9:00 - Tom: hi{end}").counts
+    == LineCounts { messages: 1, notices: 0, other_lines }
 }
 
 fn ignoring(names: [Text], renames: [Text] = []) -> Settings {

@@ -5,20 +5,20 @@ import ./problems { Problem }
 import ./safe_names { is_safe, whole_name }
 import ./stamps { Stamp }
 
-pub type Line = blank | continuation | notice(Stamp) | message(Stamp, sender: Text)
+pub type ChatLine = blank | continuation | notice(Stamp) | message(Stamp, sender: Text)
 
-pub fn Line.stamp(self) -> Stamp? {
+pub fn ChatLine.stamp(self) -> Stamp? {
   match self {
     :blank | :continuation => none
     :notice(stamp) | :message(stamp, _) => stamp
   }
 }
 
-pub fn Line.sender(self) -> Text? {
+pub fn ChatLine.sender(self) -> Text? {
   if self is :message(_, sender) { sender } else { none }
 }
 
-pub fn read(bytes: [u8]) -> Line {
+pub fn read(bytes: [u8]) -> ChatLine {
   claim if succeeds and result is :message(_, sender) { is_safe(sender) }
 
   unmarked = without_marks(bytes)

@@ -1,6 +1,6 @@
 // Whole chats as phones export them. Each line is generated from what it means, so the test knows
 // the right answer without asking the chat's reader.
-import ./chat { Chat, Refusal, Settings, Tally }
+import ./chat { Chat, LineCounts, Refusal, Settings }
 import ./people { Ignored, Renames, Unmatched }
 import ./samples { record_of }
 import ./stamps { Order }
@@ -109,7 +109,7 @@ test "a chat is read as the plain record of its messages, or is refused for the 
   } else {
     expect chat.parse(input, settings) == Chat {
       record: record_of(messages.map(post => plain_line(post, choices)).join("\n")),
-      tally: Tally {
+      counts: LineCounts {
         messages: messages.size,
         notices: posts.size - messages.size,
         other_lines: lines.size - posts.size,

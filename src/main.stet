@@ -109,10 +109,10 @@ fn run(options: Options) {
   if options.chat {
     ignored = Ignored(options.ignore.map(name => name.text()))
     settings = chat.Settings { dates: options.dates, ignored, renames }
-    chat.Chat { record: crew, tally } = chat.parse(input, settings)
+    chat.Chat { record: crew, counts } = chat.parse(input, settings)
     print_poster(crew, design, options.color)
     Log.line(
-      "messages: {tally.messages}, notices: {tally.notices}, other lines: {tally.other_lines}"
+      "messages: {counts.messages}, notices: {counts.notices}, other lines: {counts.other_lines}"
     )
     return
   }

@@ -119,27 +119,27 @@ pub fn name_of(person: Str, entered: [Jotting]) -> Text {
 
 // Times as people and programs write them, in forms that README.md doesn't offer. Each means
 // 14:30 UTC on 1 March 2024.
-pub table Stamp | typed: Str {
-  pm            | "2024-03-01 2:30 pm"
-  pm_dotted     | "2024-03-01 2:30 P.M"
-  pm_cell       | "2024-03-01,2:30,pm"
-  pm_quoted     | `"2024-03-01","2:30","PM"`
-  pm_tabbed     | "2024-03-01\t2:30\tp.m."
-  gmt           | "2024-03-01 14:30 gmt"
-  eastern       | "2024-03-01 9:30 EST"
-  pacific       | "2024-03-01 6:30 PT"
-  bracketed     | "2024-03-01 17:30 (EAT)"
-  zone_cell     | "2024-03-01, 15:30, CET"
-  city          | "2024-03-01 17:30 Africa/Addis_Ababa"
-  utc_plus      | "2024-03-01 17:30 UTC+3"
-  utc_apart     | "2024-03-01 17:30 UTC +03:00"
-  zulu_apart    | "2024-03-01 14:30 Z"
-  offset_cell   | "2024-03-01,17:30,+03:00"
-  offset_apart  | "2024-03-01 9:30  -0500"
-  both_zones    | "2024-03-01 15:30:00 +0100 CET"
-  comma_ms      | "2024-03-01 14:30:00,000"
-  comma_ns      | "2024-03-01T17:30:00,000000000+03:00"
-  shift         | "2024-03-01 14:30-16:00"
+pub table OtherTime | typed: Str {
+  pm                | "2024-03-01 2:30 pm"
+  pm_dotted         | "2024-03-01 2:30 P.M"
+  pm_cell           | "2024-03-01,2:30,pm"
+  pm_quoted         | `"2024-03-01","2:30","PM"`
+  pm_tabbed         | "2024-03-01\t2:30\tp.m."
+  gmt               | "2024-03-01 14:30 gmt"
+  eastern           | "2024-03-01 9:30 EST"
+  pacific           | "2024-03-01 6:30 PT"
+  bracketed         | "2024-03-01 17:30 (EAT)"
+  zone_cell         | "2024-03-01, 15:30, CET"
+  city              | "2024-03-01 17:30 Africa/Addis_Ababa"
+  utc_plus          | "2024-03-01 17:30 UTC+3"
+  utc_apart         | "2024-03-01 17:30 UTC +03:00"
+  zulu_apart        | "2024-03-01 14:30 Z"
+  offset_cell       | "2024-03-01,17:30,+03:00"
+  offset_apart      | "2024-03-01 9:30  -0500"
+  both_zones        | "2024-03-01 15:30:00 +0100 CET"
+  comma_ms          | "2024-03-01 14:30:00,000"
+  comma_ns          | "2024-03-01T17:30:00,000000000+03:00"
+  shift             | "2024-03-01 14:30-16:00"
 }
 
 // These have no such time right after the date. Each begins `minutes` into that day.

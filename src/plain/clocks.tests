@@ -1,4 +1,4 @@
-import ../written { Loose, Note, Spelling, Stamp }
+import ../written { Loose, Note, OtherTime, Spelling }
 import ./reader { read_line }
 import ./readings { march_by, read }
 
@@ -46,11 +46,11 @@ test "however a time is written, the line is read as it was meant or is refused"
 ) {
   name = spelling.typed
   for gap in [" ", ",", "\t", " - ", " — "] {
-    for stamp in Stamp.all {
+    for other in OtherTime.all {
       // "14:30:00,000,Ada" is in an offered form: it's somebody called 000, with a note.
-      if stamp is :comma_ms and gap == "," { continue }
-      expect_no_guess("{stamp.typed}{gap}{name}{note.typed}", spelling, 870)
-      expect_no_guess("{name}{gap}{stamp.typed}{note.typed}", spelling, 870)
+      if other is :comma_ms and gap == "," { continue }
+      expect_no_guess("{other.typed}{gap}{name}{note.typed}", spelling, 870)
+      expect_no_guess("{name}{gap}{other.typed}{note.typed}", spelling, 870)
     }
 
     for loose in Loose.all {

@@ -23,30 +23,30 @@ pub proof fn same_as_plain_record(exported: [u8], settings: Settings, order: Ord
 }
 
 // The entries that the lines stand for in this order, after ignoring and renaming.
-spec fn meant_by(lines: [Line], settings: Settings, order: Order) -> [Entry] {
+spec fn meant_by(lines: [ChatLine], settings: Settings, order: Order) -> [Entry] {
   settings.renames.applied_to(
     messages_in(lines.map(line => after_ignoring(line, settings.ignored)), order)
   )
 }
 
-spec fn messages_in(lines: [Line], order: Order) -> [Entry] {
+spec fn messages_in(lines: [ChatLine], order: Order) -> [Entry] {
   lines.flat_map(line => messages_on(line, order))
 }
 
-spec fn messages_on(line: Line, order: Order) -> [Entry] {
+spec fn messages_on(line: ChatLine, order: Order) -> [Entry] {
   :message(stamp, name) = line else return []
   date = stamp.date(order) else return []
   [Entry { at: date.start_of_day() + stamp.since_midnight, date, name }]
 }
 
-spec fn lines_in(typed: [[u8]]) -> [Line] { typed.map(bytes => line_on(bytes)) }
+spec fn lines_in(typed: [[u8]]) -> [ChatLine] { typed.map(bytes => line_on(bytes)) }
 
-spec fn line_on(bytes: [u8]) -> Line {
+spec fn line_on(bytes: [u8]) -> ChatLine {
   if chat_line.read(bytes) returns line { line } else { :blank }
 }
 
 // The order is the one that was given, if any, and every stamp's date exists in it.
-spec fn works(order: Order, given: Order?, lines: [Line]) -> Bool {
+spec fn works(order: Order, given: Order?, lines: [ChatLine]) -> Bool {
   (given is none or given == order) and every line in lines {
     if line.stamp() is some(stamp) { stamp.date(order) is not none }
   }
@@ -66,7 +66,7 @@ spec fn are_good(typed: [[u8]], given: Order?) -> Bool {
     and begins_with_a_stamp(lines)
 }
 
-spec fn begins_with_a_stamp(lines: [Line]) -> Bool {
+spec fn begins_with_a_stamp(lines: [ChatLine]) -> Bool {
   every at, line in lines {
     if line is :continuation {
       any earlier in 0..at { lines[earlier].stamp() is not none }
