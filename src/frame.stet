@@ -58,6 +58,3 @@ pub fn ribbon(words: Str) -> Line {
   middle = Span { text: " {words} ", ink: :red, paper: :gold, is_bold: true }
   [span("▐", :gold), middle, span("▌", :gold)]
 }
-
-// The columns that a ribbon adds to its words.
-pub const ribbon_columns = 4

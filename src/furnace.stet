@@ -89,8 +89,10 @@ pub fn Furnace.cold_averted(self, crew_size: Size) -> List<F64> {
 //
 // Their absence can only matter after a round of their own, or in a lull, since any other wait is
 // covered by somebody else's push. So the replay jumps from one of those to the next. It stops at a
-// lull only while some heat is still missing, and a few dozen lulls fade that to nothing. That
-// keeps a large crew quick.
+// lull only while some heat is still missing, and a few dozen lulls usually fade that to nothing,
+// which keeps most large crews quick. But in an evenly spaced record with one repeated line,
+// rounding can keep the two heats apart for good. Then each person's replay stops at every later
+// lull, and a very large record takes minutes.
 fn Furnace.extra_cold_without(self, rounds: [Round], turns: [Size]) -> F64 {
   var at = turns.first() else return 0.0
   var extra = 0.0, found = rounds[at].found, done = 0

@@ -1,6 +1,6 @@
 #!/bin/sh
-# A large crew takes seconds and not minutes in the built program, $PROGRAM, whatever the shape of
-# its record and however fast the heat fades.
+# A large crew takes seconds and not minutes in the built program, $PROGRAM, for the shapes of
+# record and the half-lives below. Not every shape is quick: see the limits in README.md.
 set -e
 
 # Writes 300,000 entries by 60,000 people. The arguments give entry i's minute and its person.
