@@ -100,35 +100,45 @@ fn run(options: Options) {
 
   renames = Renames.parse(options.rename.map(argument => argument.text()))
   input = read_input(options.file)
-  var design = Design {
+  if options.chat {
+    print_chat(input, renames, options)
+  } else {
+    print_plain_record(input, renames, options)
+  }
+}
+
+fn print_chat(input: [u8], take renames: Renames, options: Options) {
+  ignored = Ignored(options.ignore.map(name => name.text()))
+  settings = chat.Settings { dates: options.dates, ignored, renames }
+  chat.Chat { record: crew, counts } = chat.parse(input, settings)
+  print_poster(crew, options)
+  Log.line(
+    "messages: {counts.messages}, notices: {counts.notices}, other lines: {counts.other_lines}"
+  )
+}
+
+fn print_plain_record(input: [u8], renames: Renames, options: Options) {
+  match record.parse(input, renames) {
+    some(crew) => print_poster(crew, options)
+    none => print_invented_crew(options)
+  }
+}
+
+fn print_invented_crew(options: Options) {
+  seed = options.seed else Random.below(10_000)
+  print_poster(invent.crew(seed), options, invented_from: seed)
+}
+
+fn print_poster(take crew: Record, options: Options, invented_from: Int? = none) {
+  design = Design {
     width: options.width,
     half_life: options.half_life,
+    invented_from,
     top: options.top?.count,
   }
 
-  if options.chat {
-    ignored = Ignored(options.ignore.map(name => name.text()))
-    settings = chat.Settings { dates: options.dates, ignored, renames }
-    chat.Chat { record: crew, counts } = chat.parse(input, settings)
-    print_poster(crew, design, options.color)
-    Log.line(
-      "messages: {counts.messages}, notices: {counts.notices}, other lines: {counts.other_lines}"
-    )
-    return
-  }
-
-  crew = record.parse(input, renames) else {
-    seed = options.seed else Random.below(10_000)
-    design.invented_from = seed
-    invent.crew(seed)
-  }
-
-  print_poster(crew, design, options.color)
-}
-
-fn print_poster(take crew: Record, design: Design, coloring: Coloring) {
   lines = poster.draw(crew, design)
-  io.with_stdout(add => add(print.render(lines, color_support(coloring))))
+  io.with_stdout(add => add(print.render(lines, color_support(options.color))))
 }
 
 fn main() -> u8 {
