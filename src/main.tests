@@ -1,6 +1,6 @@
 // These tests run the real main on a simulated machine. Those about how a line is read are with
 // their rule, in plain/.
-import server/scenarios { CommandResult, run_command }
+import server/scenarios { CommandResult, run_command, write_file }
 import ./rendered { poster_of, rows_of }
 import ./samples { cousins, record_of }
 
@@ -320,6 +320,17 @@ test "--top is in the help, and takes only a whole number from 1 up" with scenar
     for wrong in ["0", "-1", "1.5", "2.0", "1e3", "1,000", "two", "+", "++1", `" 1"`, `""`, ""] {
       expect_refusal(run_command("--top {wrong}", input: "bad"), 2, "--top")
     }
+  })
+}
+
+const example_chat: [u8] = embed "../examples/chat.txt"
+
+test "the example chat is read with the options that README.md gives it" with scenarios {
+  with_tool(() => {
+    write_file("chat.txt", example_chat)
+    result = run_command(`--chat chat.txt --ignore "Old Friends" --rename "+44 7700 900123=Ruth"`)
+    expect result.stderr == "messages: 7, notices: 2, other lines: 1\n"
+    expect trimmed_rows(result).has("Without Ruth, the furnace would have stood cold")
   })
 }
 
