@@ -1,5 +1,11 @@
 # Notes
 
+## Open questions about the spec
+- **Should a form feed or a vertical tab after a time always count as a space?** Today it does only if
+  the rest of the line has something other than ASCII, which breaks rule 9 in one rare case:
+  `2024-03-01 2:30 <form feed>EST Ada - e` goes to EST Ada, and with `é` for its note it's refused.
+  Mending that would change one of the two answers.
+
 ## Rules that must always hold
 1. My figure is how much longer the furnace would have stood cold with my entries gone and nothing
    else changed, over the true dates, at the half-life that the poster prints. It's never below
@@ -25,128 +31,100 @@
 16. A dash that stands apart from my name, between it and my date, never changes who gets the push.
 
 ## Other rules
-- The steady rate is a half-life. Unless `--half-life` gives it, it's fitted once, and never refitted
-  without a person.
-- Cold is counted from the record's first entry to its last, whoever is left out. So the very last
-  entry earns no credit.
-- Figures are to the minute, and equal figures tie.
-- The fitted half-life is the shortest round one at which the whole crew keeps the furnace warm four
-  fifths of the time, in the shortened record. The round ones are 1, 2, 3, 5, 10, 15, 20, 30 and 45
-  minutes; 1, 2, 3, 4, 6, 8, 12 and 18 hours; 1 to 7, 10, 14, 21, 30, 45, 60, 90, 120, 180, 270 and
-  365 days; and then each is twice the last. A record of one moment gets a day.
-- A silence is the time between two neighboring moments that have entries. In the shortened record,
-  the longest is only as long as the second longest, and all later entries are moved earlier to
-  match. If those two are equal, or there are fewer than two, nothing is shortened. Only the fit uses
-  that record. The figures, cold time, feats, dates and chart use the true one.
-- A date with no time is midnight, and a time with no offset is UTC. Dates are printed as they were
-  written, but the chart's axis is in UTC.
-- An offset is from -12:00 to +14:00. A time with am or pm, a zone's name other than UTC, or an offset
-  that's set apart from it is refused, and so is a name with a date or a time in it. A name that only
-  looks like one of these, such as EST, needs quotation marks.
-- A time in a name is like 14:30, 14.30, 14h30, 2pm or 2 p. m., among any brackets, signs or spaces.
-  So `Ada ($5.00)` and `2024-03-01 9:30 A. M. Lee` need quotation marks. A number that directly follows
-  a letter is no time, as in `U2 PM`, and nor is part of a longer one, as in `10.0.0.10`.
-- Inside a quoted name, a doubled closing mark stands for one, and a pair of curly marks is kept. If
-  more of the name follows its opening curly words, it's an unquoted name, and is refused if a note
-  would begin among those words, as in “Okafor, Ife” Jr.
-- Only a note may follow a quoted name, or a date that comes after its name. So "Fri 2024-03-01 Ada"
-  is refused.
-- A line that begins with a list's bullet is refused, however it's indented. A bullet is `-`, `–`, `—`,
-  `*`, `+` or `•`, and then a tab or any kind of space.
-- Between a name and a date that follows it, the separators are spaces, tabs, commas, colons, dashes
-  and straight quotation marks, as in `"Ben","","2024-09-01"`. Anything else there is a note.
-- A word looks like a date only if all of it is the three numbers, whose two joints needn't match. So
-  `v1.2.3` and `(05/03/2024)` can be part of a name.
-- After a name that follows its date, a hyphen, en dash or em dash with an ordinary space on each side
-  begins a note, which may be empty. A dash without those spaces stays in the name. So does one in a
-  quoted name, or among words in straight quotation marks, as in `Tom "Big - 6" nails`. On a line whose
-  name comes first, a dash never begins a note.
-- A hyphen, en dash or em dash is dropped if it stands between the date and the name, or after both
-  with nothing more to follow. So "2024-03-12 – Tom", "2024-03-12 Tom –" and "Tom – 2024-03-12" are
-  Tom.
-- The dash between them may have any number of tabs and spaces of any kind around it. Between an
-  unquoted name and a later date, several are all dropped. After a date, a second one means that
-  there's no name, as in "2024-03-12 - - weeded".
-- The no-break spaces are U+00A0, U+2007 and U+202F. Before the date, any kind of space after a colon
-  begins a note.
-- A name that looks like the rest of a time needs quotation marks before any note, so
-  "2024-03-01,2:30,pm - Ben" is refused.
-- A real date that runs into anything but a time or a separator, as in "2024-03-12;Tom", is refused
-  with "expected a space, a comma or a tab after the date". If it runs into a digit that begins no
-  time, there's no such date.
-- Lines end with LF or CR LF. In a plain record, a carriage return inside a line is refused, even in
-  a note or a comment.
-- A heading or a byte-order mark is skipped on any line, so records can be sorted or joined. A line
-  that looks like a heading but has a date is refused.
-- A heading's first two cells are, in either order, one of date, when, time, timestamp and day, and
-  one of name, who, person, author, sender and from.
-- A heading doesn't choose columns. The name is the first cell, or the one after a leading date, so
-  "Fri,2024-03-01,Ada" goes to Fri.
-- An unclear line that's also a good line is read as one. "10:00-11:00" is a time with an offset. A
-  note's colon needs a space after it, so "Ben:hi" is a name. So is "Fri Ben", and a name after a zone
-  that isn't in src/time_words.stet. In a CSV note of several lines, a line such as
-  "see you 2024-05-01" is an entry.
-- Names that differ only in case or spacing are one person, shown by their commonest spelling.
-  In deciding who is who, ’ counts as ', U+2010 and U+2011 count as -, and U+00AD, U+200B to U+200D,
-  U+2060, U+FE0F and U+FEFF are ignored. Accents tell people apart. A repeated line is another push.
-- Big letters cover A to Z and digits. They drop accents and symbols, and the caption has the name
-  as written. A headliner whose name can't be drawn (another script, no letter or digit, or too
-  long), or a tie of more than three, goes on a gold plaque, and then everything else is in ordinary
-  type.
-- A solo is one person's pushes at two or more moments, with nobody else's between or beside them,
-  on a fire that stays warm. It's measured from its first push to its last.
-- The narrowest rescue is the push that found the least warmth left. Relighting a cold furnace isn't
-  a rescue. All who pushed at that moment share it. Of equal solos or rescues, the earliest is named.
-- The heat band shows each column's peak, as the time that the fire could then have lasted unaided.
-- If anyone has more than twelve pushes in one column, every stroke stands for up to several pushes,
-  and the key says how many. There are twelve colors, and a larger crew repeats them.
-- Every person has a lane, and is named on the bill unless `--top` sums them up. The picture has as
-  many of them as fit, from the top of the whole bill.
-- A lane's label is its name, cut to ten columns. Labels that would read the same are left blank, and
-  each whole name is just above its lane, in its color, from the labels' first column, and wrapped at
-  the chart's width. A curly apostrophe, a kind of hyphen or an ignored character doesn't tell labels
-  apart, but case does. The picture's labels are only cut, so two of those can be the same.
-- A plain record with no entries in it, such as an empty file, counts as no data.
+These are the rules that neither SPEC.md nor README.md gives.
 
-### Chats
-- A stamp is `DATE, TIME - ` or `[DATE, TIME] `, at the very start of its line, with just those
-  spaces. The comma is optional. A line of any other shape is unstamped.
-- DATE is like 2024-03-12, or is a day and a month of one or two digits and then a year of four, or
-  of two for 20xx. Each joint is `/`, `.` or `-`, and the two needn't match.
-- TIME is in UTC. Its hour has one or two digits, and its minutes and optional seconds have two, up
-  to 59. An am or pm may follow, in any case, with or without either dot, directly or after one space,
-  U+00A0 or U+202F. Then the hour is 1 to 12, and 12 am is midnight. Otherwise it's 0 to 23.
-- U+200E, U+200F, U+202A to U+202E, U+2066 to U+2069 and U+FEFF are dropped before a line is read.
-- A message is one push. Its sender runs from the stamp to the first colon that has a space after it
-  or ends the line, and all of that is the name. A stamped line with no such colon is a notice.
-- A sender that's empty, unsafe or not UTF-8 is refused, even if it's ignored. The rest of a message,
-  a notice and a continuing line may hold any bytes, except a carriage return and then a stamp.
-- Only blank lines may come before the first stamp. A chat has no comments or headings.
-- `--dates` gives the order of day and month. Otherwise it's the one in which every stamp's date
-  exists, notices included. If both work and they disagree on a message's date, the chat is refused.
-  If neither does, the bad line is the one that rules out the last order left.
-- The counts on standard error have blank lines among the other lines. The line break that ends a
-  chat doesn't begin another line.
-- The first bad line is reported first, then an unsettled order, then a chat with no messages (all
-  exit code 1), and only then a name that matches nobody (exit code 2).
-- `--chat` never invents a crew. With no file named, a terminal isn't waited for, so it's a chat
-  with no messages.
+### A plain record
+- **Lines.** A line ends with LF or CR LF, and a carriage return inside one is refused, even in a note
+  or a comment. A heading or a byte-order mark is skipped on any line, so records can be sorted or
+  joined. A repeated line is another push. A record with no entries counts as no data.
+- **Headings.** A heading's first two cells are, in either order, one of date, when, time, timestamp
+  and day, and one of name, who, person, author, sender and from. Such a line with a date is refused.
+- **Dates.** A date with no time is midnight. A real date that runs into anything but a time or a
+  separator, as in `2024-03-12;Tom`, is refused with "expected a space, a comma or a tab after the
+  date". If it runs into a digit that begins no time, there's no such date. A word looks like a
+  mistyped date only if all of it is the three numbers, whose two joints needn't match, so `v1.2.3`
+  and `(05/03/2024)` can be part of a name.
+- **Offsets and zones.** An offset is from -12:00 to +14:00, and is refused if it's set apart from
+  its time. The zones that are refused are those in src/plain/time_words.stet.
+- **Names that look like times.** An unquoted name is refused if it has a date in it, or a time like
+  14:30, 14.30, 14h30, 2pm or 2 p. m., as `Ada ($5.00)` does. A number that directly follows a letter
+  is no time, as in `U2 PM`, and nor is part of a longer one, as in `10.0.0.10`. Just after a time, a
+  name that looks like the rest of it, such as `EST` or `A. M. Lee`, is refused too, as in
+  `2024-03-01,2:30,pm - Ben`. The exceptions are such a word alone in the last cell, as in
+  `2024-03-01,9:30,PM`, and initials such as PM after an offset.
+- **Quoted names.** Inside the marks, a doubled closing mark stands for one, and a pair of curly marks
+  is kept. If more of a name follows its opening curly words, it's an unquoted name, and is refused if
+  a note would begin among those words, as in `“Okafor, Ife” Jr`.
+- **Notes.** Only a note may follow a quoted name, or a date that comes after its name, so
+  `Fri 2024-03-01 Ada` is refused. Between a name and a later date, anything but spaces, tabs, commas,
+  colons, dashes and straight quotation marks is a note, and the line is refused. A dash begins a
+  note, which may be empty, only if the date comes first, it has an ordinary space on each side, and
+  it's not in a quoted name or among words in straight marks, as in `Tom "Big - 6" nails`.
+- **Dashes.** A dash is a hyphen, an en dash or an em dash. One between the date and the name may have
+  any number of tabs and spaces of any kind around it. Between an unquoted name and a later date,
+  several are all dropped. After a date, a second one means that there's no name, as in
+  `2024-03-12 - - weeded`.
+- **Bullets.** A bullet is a dash, `*`, `+` or `•`, however it's indented, and then a tab or any kind
+  of space.
+- **Spaces.** The no-break spaces are U+00A0, U+2007 and U+202F. Before the date, any kind of space
+  after a colon begins a note.
 
-### Ignoring and renaming
-- `--ignore` and `--rename` match names as the bill does. `--ignore` and `--dates` need `--chat`.
-- An ignored sender's messages are notices, so their dates can rule out an order but can't leave it
-  unsettled. Ignoring comes first, so a rename of an ignored sender matches nobody.
-- A rename is split at its first `=`. All of NEW is the name, with its spacing tidied, and it counts
-  as one of that person's spellings. It can't be empty or unsafe, or have a line break.
-- Renames don't chain. Two with the same person as OLD are refused, even if they agree.
-- With no data, a rename matches nobody, so it's refused and no crew is invented.
+### A chat
+- **Stamps.** A stamp is `DATE, TIME - ` or `[DATE, TIME] `, at the very start of its line, with just
+  those spaces. A day and a month have one or two digits, and the year after them has four, or two for
+  20xx. A date's two joints needn't match.
+- **Times.** An hour has one or two digits, and minutes and seconds have two, up to 59. An am or pm
+  may be in any case, with or without either dot, and follows directly or after one space, U+00A0 or
+  U+202F. Then the hour is 1 to 12, and 12 am is midnight. Otherwise it's 0 to 23.
+- **Marks.** U+200E, U+200F, U+202A to U+202E, U+2066 to U+2069 and U+FEFF are dropped before a line
+  is read.
+- **Senders.** A sender that's empty, unsafe or not UTF-8 is refused, even if it's ignored. The rest
+  of a message, a notice and a continuing line may hold any bytes, apart from rule 12's exception.
+- **The order of day and month.** A notice's date, or an ignored message's, can rule out an order but
+  can't leave it unsettled. If neither order works, the bad line is the one that rules out the last.
+- **Counts.** A chat has no comments or headings, and blank lines count among the other lines. The
+  line break that ends a chat doesn't begin another line.
+- **Refusals.** The first bad line is reported first, then an unsettled order, then a chat with no
+  messages, and only then a name that matches nobody. With no file named, a terminal isn't waited for,
+  so it's a chat with no messages.
 
-### Naming only the first few
-- `--top N` names the first N people, after ignoring and renaming, and anyone who ties with the Nth,
-  even for last place. They keep their order, lettering and captions.
-- One empty row follows, and then a line that's centered, wrapped and colored like a supporting
-  caption: "and 34 others, with 3,186 pushes of air between them", or "and 1 other, with 1 push of
-  air". If nobody is left to sum up, the poster is as it is without the option.
-- ABLY SUPPORTED BY and its empty rows are left out when nobody is named under it.
-- N is a whole number from 1 up, however large, and may have a plus sign, as `--width` may. Anything
-  else gives exit code 2, before the input is read.
+### People and options
+- **Who is who.** Accents tell people apart. The invisible characters that don't are U+00AD, U+200B
+  to U+200D, U+2060, U+FE0F and U+FEFF, and the curly apostrophe is `’`.
+- **Renames.** All of NEW is the name, with its spacing tidied, and it counts as one of that person's
+  spellings. It can't be empty or unsafe, or have a line break. Two renames of one person are refused
+  even if they agree. A rename matches nobody if its sender is ignored, or if there's no data, and
+  then no crew is invented.
+- **Options.** `--ignore` and `--dates` need `--chat`. `--top` takes a number however large, which may
+  have a plus sign, as `--width` may. Anything else gives exit code 2, before the input is read.
+
+### The figures
+- **Leaving a person out** changes neither the half-life nor the time over which cold is counted. So
+  the record's very last entry earns no credit.
+- **The round half-lives** are 1, 2, 3, 5, 10, 15, 20, 30 and 45 minutes; 1, 2, 3, 4, 6, 8, 12 and 18
+  hours; 1 to 7, 10, 14, 21, 30, 45, 60, 90, 120, 180, 270 and 365 days; and then each is twice the
+  last. A record of one moment gets a day.
+- **A silence** is the time between two neighboring moments that have entries. To shorten the longest
+  for the fit, all later entries are moved earlier. If the two longest are equal, or there are fewer
+  than two, nothing is shortened.
+- **A solo** is one person's pushes at two or more moments, with nobody else's between or beside them.
+  It's measured from its first push to its last.
+- **A rescue** has to find the furnace still warm, so relighting a cold one doesn't count.
+
+### The poster
+- **Dates** are printed as they were written, but the chart's axis is in UTC.
+- **Big letters** cover A to Z and digits. They drop accents and symbols, and the caption has the name
+  as written. A headliner whose name can't be drawn (another script, no letter or digit, or too long),
+  or a tie of more than three, goes on a gold plaque, and then everything else is in ordinary type.
+- **The others' line** under `--top` follows one empty row, and is centered, wrapped and colored like
+  a supporting caption. For one person it's like "and 1 other, with 1 push of air". ABLY SUPPORTED BY
+  and its empty rows are left out when nobody is named under it.
+- **The picture** has as many of the crew as fit, from the top of the whole bill. There are twelve
+  colors, and a larger crew repeats them.
+- **The heat band** shows each column's peak, as the time that the fire could then have lasted unaided.
+- **Strokes.** If anyone has more than twelve pushes in one column, every stroke stands for up to
+  several pushes, and the key says how many.
+- **Labels.** A lane's label is its name, cut to ten columns. Labels that would read the same are left
+  blank, and each whole name is just above its lane, in its color, from the labels' first column, and
+  wrapped at the chart's width. A curly apostrophe, a kind of hyphen or an ignored character doesn't
+  tell labels apart, but case does. The picture's labels are only cut, so two of those can be the same.

@@ -1,5 +1,5 @@
-// What a poster should say, worked out slowly from the entries and the rules in NOTES.md. It
-// shares no code with the program. Lengths of time are in seconds.
+// What a poster should say, worked out slowly from the entries and the rules in README.md and
+// NOTES.md. It shares no code with the program. Lengths of time are in seconds.
 import ./entries { Entry }
 
 fn moments(found: [Entry]) -> List<Moment> { Set.of(found.map(entry => entry.at)).keys().sorted() }
